@@ -1,0 +1,115 @@
+import random
+import ./legacy { LegacyCard }
+
+const grocer: u64 = 1
+const thief: u64 = 66
+const jeweler: u64 = 7
+const groceries = Purchase { shop: grocer, cents: 40_00 }
+
+// Each purchase's id is its position.
+fn Card.buy(edit self, purchase: Purchase) -> Decision {
+  @authorize(u64(@entries.size), purchase).decision
+}
+
+fn card_of(purchases: [Purchase]) -> Card {
+  var card = Card()
+  for purchase in purchases { _ = card.buy(purchase) }
+  card
+}
+
+fn settled_card() -> Card { card_of(List.filled(8, groceries)) }
+
+// The model: the C module, which has no checkpoints, is shown only these purchases.
+fn legacy_profile_of(purchases: [Purchase]) -> Profile {
+  var card = LegacyCard.open()
+  for purchase in purchases { _ = card.authorize(purchase) }
+  card.profile()
+}
+
+test "a purchase can't vouch for itself" {
+  var card = settled_card()
+  expect card.authorize(8, Purchase { shop: thief, cents: 40_00 }).score == 300
+  expect card.authorize(9, Purchase { shop: thief, cents: 40_00 }).score == 0
+}
+
+test "a declined shop stays unfamiliar, however often it's tried" {
+  var card = settled_card()
+  for _ in 0..50 {
+    expect card.buy(Purchase { shop: thief, cents: 80_00 }) == :declined
+  }
+
+  expect card.profile == settled_card().profile
+}
+
+test "fraud is unlearned wherever it lies among the checkpoints" {
+  position = each(0, 1, 31, 32, 33, 63, 64)
+  later_count = each(0, 1, 31, 32, 100)
+  honest =
+    List.filled_by(position + later_count, i => Purchase { shop: u64(i % 15), cents: 40_00 + i })
+  var card =
+    card_of(honest[..position] + [Purchase { shop: thief, cents: 55_00 }] + honest[position..])
+  expect card.profile != legacy_profile_of(honest)
+
+  _ = card.report_fraud(position)
+  expect card.profile == legacy_profile_of(honest)
+}
+
+test "a purchase that only the fraud let through is unlearned with it" {
+  var card = settled_card()
+  expect card.buy(Purchase { shop: thief, cents: 40_00 }) == :approved
+  expect card.buy(Purchase { shop: thief, cents: 90_00 }) == :approved
+
+  expect card.report_fraud(8).map(entry => (entry.id, entry.hindsight)) == [(9, :declined)]
+  expect card.profile == settled_card().profile
+}
+
+test "a purchase that only the fraud got declined stays unlearned" {
+  var card = settled_card()
+  expect card.buy(Purchase { shop: jeweler, cents: 40_00 }) == :approved
+  expect card.buy(Purchase { shop: thief, cents: 30_00 }) == :approved
+  expect card.buy(Purchase { shop: 8, cents: 69_00 }) == :declined
+
+  expect card.report_fraud(9).map(entry => (entry.id, entry.hindsight)) == [(10, :approved)]
+  expect not card.profile.is_familiar(8)
+  expect card.profile == card_of(card.entries[..9].map(entry => entry.purchase)).profile
+}
+
+test "a second report of the same purchase changes nothing" {
+  var card = settled_card()
+  _ = card.buy(Purchase { shop: thief, cents: 40_00 })
+  _ = card.buy(Purchase { shop: thief, cents: 90_00 })
+  _ = card.report_fraud(8)
+  expect card.report_fraud(8).is_empty()
+  expect card.profile == settled_card().profile
+}
+
+test "reporting every purchase leaves an empty profile" {
+  var card = card_of(List.filled(70, groceries))
+  for position in 0..70 { _ = card.report_fraud(position) }
+  expect card.profile == Profile {}
+}
+
+test "a rebuild starts at the last checkpoint before the fraud" {
+  var card = card_of(List.filled(100, groceries))
+  _ = card.report_fraud(70)
+  expect Legacy.score.calls.size == 100 + (100 - 64)
+}
+
+test "after any mix of purchases and reports, it's as if the fraud had never happened" (seed: u32) {
+  var rng = random.new(seed), card = Card()
+  var standing = List<(Int, Purchase)>()  // Approved and not reported, with their positions.
+  for position in 0..rng.between(1, 100) {
+    cents = if rng.chance(0.2) { rng.between(1, 200_00) } else { rng.between(30_00, 50_00) }
+    purchase = Purchase { shop: u64(rng.below(16)), cents }
+    if card.buy(purchase) == :approved { standing.push((position, purchase)) }
+
+    if rng.chance(0.08) {
+      fraud = rng.between(0, position)
+      _ = card.report_fraud(fraud)
+      standing.retain(((at, _)) => at != fraud)
+      expect card.profile == legacy_profile_of(standing.map(((_, kept)) => kept))
+    }
+  }
+
+  expect card.profile == legacy_profile_of(standing.map(((_, kept)) => kept))
+}
