@@ -1,0 +1,99 @@
+// Runs the older C module and its replacement side by side, on the same events.
+
+import ./card { Card, Entry }
+import ./legacy { Assessment, LegacyCard }
+import ./profile { Purchase }
+
+pub data Sale { id: u64, card: u64, purchase: Purchase }
+pub type Event = purchase(Sale) | fraud(id: u64)
+
+// What each system made of one purchase.
+pub data Comparison { sale: Sale, legacy: Assessment, replacement: Assessment }
+
+// The fraud that was taken out of a card's profile, and the entries for which hindsight changed.
+pub data Rebuild { fraud: Sale, revised: List<Entry> }
+
+pub type Finding = changed(Comparison) | rebuilt(Rebuild)
+
+pub type BadEvent = repeated_purchase(id: u64) | unknown_purchase(id: u64)
+
+// The two systems differed on a card that has had no report, so one of them has a bug.
+pub type Disagreement = on_score(Comparison) | on_profile(Sale)
+
+pub data Totals {
+  purchases: Int = 0,
+  frauds: Int = 0,
+  required_to_agree: Int = 0,
+  newly_declined: Int = 0,
+  newly_approved: Int = 0,
+}
+
+// One card, in both systems.
+pub type Pair {
+  pub readonly legacy: LegacyCard,
+  pub readonly replacement: Card,
+  has_report: Bool = false,
+}
+
+type Place { card: u64, position: Size }
+
+pub type Shadow {
+  pub readonly cards: Map<u64, Pair> = Map(),
+  pub readonly totals: Totals = Totals {},
+  places: Map<u64, Place> = Map(),  // By the purchase's id.
+}
+
+pub fn Shadow.new() -> Shadow { Shadow {} }
+
+pub fn Shadow.apply(edit self, event: Event) -> Finding? {
+  match event {
+    :purchase(sale) => :changed(try @authorize(sale))
+    :fraud(id) => :rebuilt(try @report_fraud(id))
+  }
+}
+
+// Returns the two assessments if their decisions differ.
+fn Shadow.authorize(edit self, sale: Sale) -> Comparison? {
+  if @places.has(sale.id) { fail BadEvent.repeated_purchase(sale.id) }
+
+  edit pair = @cards.get_or_insert_by(sale.card, () => Pair {
+    legacy: LegacyCard.open(),
+    replacement: Card(),
+  })
+
+  @places[sale.id] = Place { card: sale.card, position: pair.replacement.entries.size }
+  legacy = pair.legacy.authorize(sale.purchase)
+  replacement = pair.replacement.authorize(sale.id, sale.purchase)
+  comparison = Comparison { sale, legacy, replacement }
+  @totals.purchases += 1
+
+  if not pair.has_report {
+    if legacy != replacement { fail Disagreement.on_score(comparison) }
+    if pair.legacy.profile() != pair.replacement.profile { fail Disagreement.on_profile(sale) }
+    @totals.required_to_agree += 1
+  }
+
+  if legacy.decision == replacement.decision { return none }
+  match replacement.decision {
+    :declined => @totals.newly_declined += 1
+    :approved => @totals.newly_approved += 1
+  }
+
+  comparison
+}
+
+// The older module has no way to use a report, so only the replacement is told. Returns none if the
+// purchase has been reported before.
+fn Shadow.report_fraud(edit self, id: u64) -> Rebuild? {
+  place = @places.get(id) else fail BadEvent.unknown_purchase(id)
+  edit pair = @cards.get(place.card) else panic("every purchase's card is kept")
+  entry = pair.replacement.entries[place.position]
+  if entry.is_fraud { return none }
+
+  pair.has_report = true
+  @totals.frauds += 1
+  Rebuild {
+    fraud: Sale { id, card: place.card, purchase: entry.purchase },
+    revised: pair.replacement.report_fraud(place.position),
+  }
+}

@@ -1,0 +1,94 @@
+import random
+import ./legacy { Legacy }
+import ./profile { Cents, Profile }
+
+fn buy(id: u64, card: u64, shop: u64, cents: Cents) -> Event {
+  :purchase(Sale { id, card, purchase: Purchase { shop, cents } })
+}
+
+// Cards 1 and 2 each usually spend 40.00 at shop 1. Purchase 100, on card 1, is at shop 66.
+fn shadow_with_hidden_fraud() -> Shadow {
+  var shadow = Shadow()
+  for id in 0..16 {
+    expect shadow.apply(buy(u64(id), u64(1 + id % 2), 1, 40_00)) is none
+  }
+
+  expect shadow.apply(buy(100, 1, 66, 40_00)) is none
+  shadow
+}
+
+test "after a report, a thief's return is declined only by the replacement" {
+  var shadow = shadow_with_hidden_fraud()
+  expect shadow.apply(:fraud(100)) is some(:rebuilt(rebuild)) and rebuild.fraud.card == 1
+  expect shadow.apply(buy(101, 1, 66, 80_00)) is some(:changed(change))
+    and change.legacy == Assessment { score: 400, decision: :approved }
+    and change.replacement == Assessment { score: 700, decision: :declined }
+  expect shadow.totals
+    == Totals { purchases: 18, frauds: 1, required_to_agree: 17, newly_declined: 1 }
+}
+
+test "a different score stops the run if the card has had no report" {
+  var shadow = shadow_with_hidden_fraud()
+  Legacy.score.answer_next(Assessment { score: 1, decision: :approved })
+  expect shadow.apply(buy(101, 1, 1, 40_00)) fails Disagreement.on_score(_)
+}
+
+test "a different profile stops the run, even after a report on another card" {
+  var shadow = shadow_with_hidden_fraud()
+  _ = shadow.apply(:fraud(100))
+  LegacyCard.profile.answer_next(Profile {})
+  expect shadow.apply(buy(101, 2, 1, 40_00)) fails Disagreement.on_profile(_)
+}
+
+test "a repeated report is ignored, and a repeated or unknown purchase is refused" {
+  var shadow = shadow_with_hidden_fraud()
+  _ = shadow.apply(:fraud(100))
+  totals = shadow.totals
+  expect shadow.apply(:fraud(100)) is none
+  expect shadow.apply(:fraud(101)) fails BadEvent.unknown_purchase(101)
+  expect shadow.apply(buy(100, 2, 1, 40_00)) fails BadEvent.repeated_purchase(100)
+  expect shadow.totals == totals
+}
+
+// The model: a new card in the C module, which is shown only this card's sales from the list.
+fn legacy_card_of(card: u64, sales: [Sale]) -> LegacyCard {
+  var legacy = LegacyCard.open()
+  for sale in sales {
+    if sale.card == card { _ = legacy.authorize(sale.purchase) }
+  }
+
+  legacy
+}
+
+test "lists just the decisions that differ, with the cards kept apart" (seed: u32) {
+  var rng = random.new(seed), shadow = Shadow()
+  var every_sale = List<Sale>(), standing = List<Sale>()
+  for id in 0..60 {
+    cents = if rng.chance(0.3) { rng.between(50_00, 150_00) } else { rng.between(30_00, 50_00) }
+    purchase = Purchase { shop: u64(rng.below(6)), cents }
+    sale = Sale { id: u64(id), card: u64(rng.below(3)), purchase }
+    var with_fraud = legacy_card_of(sale.card, every_sale)
+    var without_fraud = legacy_card_of(sale.card, standing)
+    legacy = with_fraud.authorize(purchase)
+    replacement = without_fraud.authorize(purchase)
+
+    finding = shadow.apply(:purchase(sale))
+    if legacy.decision == replacement.decision {
+      expect finding is none
+    } else {
+      expect finding == Finding.changed(Comparison { sale, legacy, replacement })
+    }
+
+    every_sale.push(sale)
+    if replacement.decision == :approved { standing.push(sale) }
+    if rng.chance(0.1) {
+      fraud = u64(rng.between(0, id))
+      _ = shadow.apply(:fraud(fraud))
+      standing.retain(kept => kept.id != fraud)
+    }
+  }
+
+  for card, pair in shadow.cards {
+    expect pair.replacement.profile == legacy_card_of(card, standing).profile()
+  }
+}
