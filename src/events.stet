@@ -1,0 +1,78 @@
+// Purchases and fraud reports as CSV, one to a row, in the order that they arrived.
+
+import csv
+import ./profile { Cents, Purchase }
+import ./shadow { Event, Sale }
+
+pub type Money = Decimal(2)
+
+type Kind = purchase | fraud
+
+// A fraud report has only the id of its purchase.
+data Row { event: Kind, id: u64, card: u64? = none, shop: u64? = none, amount: Money? = none }
+Row is csv.Csv
+
+pub table Mistake     | message: Str {
+  missing_header      | "expected a header with the columns event, id, card, shop and amount"
+  incomplete_purchase | "a purchase needs a card, a shop and an amount"
+  amount_out_of_range | "an amount must be from 0.01 to 9999999999.99"
+  detailed_report     | "a fraud report takes only the id of its purchase"
+}
+
+pub data BadRow { line: Size, mistake: Mistake }
+
+BadRow is Shown {
+  fn text(self) -> Text { "line {@line}: {@mistake.message}" }
+}
+
+pub data NumberedEvent { line: Size, event: Event }
+
+pub fn decode(text: Str) -> List<NumberedEvent> {
+  var reader = csv.named_reader(text, ','), events = List<NumberedEvent>()
+  if not csv.column_names<Row>().all(name => reader.names.has(name)) {
+    fail BadRow { line: 1, mistake: :missing_header }
+  }
+
+  while reader.next() {
+    row = reader.decode<Row>()
+    event = event_of(row) catch mistake { fail BadRow { line: reader.line, mistake } }
+    events.push(NumberedEvent { line: reader.line, event })
+  }
+
+  events
+}
+
+fn event_of(row: Row) -> Event {
+  match (row.event, row.card, row.shop, row.amount) {
+    (:purchase, some(card), some(shop), some(amount)) => {
+      cents = Cents.of(amount.units) else fail Mistake.amount_out_of_range
+      :purchase(Sale { id: row.id, card, purchase: Purchase { shop, cents } })
+    }
+    (:purchase, _, _, _) => fail Mistake.incomplete_purchase
+    (:fraud, none, none, none) => :fraud(row.id)
+    (:fraud, _, _, _) => fail Mistake.detailed_report
+  }
+}
+
+pub fn encode(events: [Event]) -> Text {
+  var writer = csv.Writer.for_programs(',', line_ending: :lf)
+  writer.write_header<Row>()
+  for event in events {
+    writer.write_record(row_of(event)) catch _ { panic("every Row fits its own header") }
+  }
+
+  writer.take_text()
+}
+
+fn row_of(event: Event) -> Row {
+  match event {
+    :purchase(Sale { id, card, purchase }) => Row {
+      event: :purchase,
+      id,
+      card,
+      shop: purchase.shop,
+      amount: Money.units(purchase.cents),
+    }
+    :fraud(id) => Row { event: :fraud, id }
+  }
+}

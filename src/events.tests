@@ -1,0 +1,43 @@
+const header = "event,id,card,shop,amount\n"
+
+fn refusal(rows: Str) -> Text {
+  _ = decode(header + rows) catch e { return "{e}" }
+  "accepted"
+}
+
+test "events are written as CSV" {
+  sale = Sale { id: 7, card: 2, purchase: Purchase { shop: 30, cents: 12_50 } }
+  expect encode([:purchase(sale), :fraud(7)]) == header + "purchase,7,2,30,12.50\nfraud,7,,,\n"
+}
+
+test "what's written reads back the same" (events: List<Event>) {
+  expect decode(encode(events)).map(numbered => numbered.event) == events
+}
+
+test "an amount is checked where it comes in" {
+  expect refusal("purchase,1,1,1,0.01\npurchase,2,1,1,9999999999.99\n") == "accepted"
+  expect refusal("purchase,1,1,1,{each("0", "-5.00", "10000000000.00")}\n")
+    == "line 2: an amount must be from 0.01 to 9999999999.99"
+  expect decode(header + "purchase,1,1,1,1.005\n") fails csv.RecordError { line: 2, .. }
+}
+
+test "a row must have just the cells that its event needs" {
+  expect refusal("fraud,1,,,\npurchase,1,1,,5.00\n")
+    == "line 3: a purchase needs a card, a shop and an amount"
+  expect refusal("fraud,1,4,,\n") == "line 2: a fraud report takes only the id of its purchase"
+  expect decode(header + "refund,1,1,1,5.00\n") fails csv.RecordError { line: 2, .. }
+}
+
+test "damaged input never panics" (position: u16, new_byte: u8?) {
+  var input = copy (header + "purchase,7,2,30,12.50\nfraud,7,,,\n").bytes
+  at = Int(position) % input.size
+  if new_byte is some(byte) { input[at] = byte } else { input.truncate(at) }
+  _ = decode(input.utf8_lossy()) catch _ {}
+}
+
+test "input with no header isn't taken for an empty list" {
+  expect decode(each("", "a,b\n", "purchase,1,2,3,5.00\n")) fails BadRow {
+    line: 1,
+    mistake: :missing_header,
+  }
+}
