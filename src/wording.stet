@@ -1,0 +1,76 @@
+// What the command prints, for the people in the fraud unit.
+
+import ./card { Entry }
+import ./events { Money }
+import ./legacy { Assessment }
+import ./profile { Profile, Purchase, units_per_cent }
+import ./shadow { BadEvent, Comparison, Disagreement, Finding, Sale, Totals }
+
+pub fn finding_lines(finding: Finding) -> List<Text> {
+  match finding {
+    :changed(comparison) => ["changed  {comparison_text(comparison)}"]
+    :rebuilt(rebuild) =>
+      ["fraud    {sale_text(rebuild.fraud)}"] + rebuild.revised.map(revision_line)
+  }
+}
+
+fn revision_line(entry: Entry) -> Text {
+  outcome = match (entry.decision, entry.hindsight) {
+    (:approved, :declined) => "would have been declined, so it's unlearned too"
+    (:approved, :approved) => "would have been approved after all, so it's learned again"
+    (:declined, :approved) => "would have been approved, but its decline stands"
+    (:declined, :declined) => "would have been declined after all"
+  }
+
+  "           without it, #{entry.id} ({purchase_text(entry.purchase)}) {outcome}"
+}
+
+pub fn summary_lines(totals: Totals) -> List<Text> {
+  changes = totals.newly_declined + totals.newly_approved
+  [
+    "{totals.purchases.with_noun("purchase", "purchases")}, {totals.frauds} confirmed as fraud.",
+    "Old and new agreed on the {totals.required_to_agree} made before any report on their card.",
+    "{changes.with_noun("later decision", "later decisions")} changed: "
+      + "{totals.newly_declined} now declined, {totals.newly_approved} now approved.",
+  ]
+}
+
+pub fn profile_text(profile: Profile) -> Text {
+  shops = profile.slots.filter(slot => slot.weight > 0).map(slot => slot.shop).sorted()
+  "usually {average_text(profile.mean)}, give or take {average_text(profile.deviation)}, at shops {shops}"
+}
+
+pub fn bad_event_text(problem: BadEvent) -> Text {
+  match problem {
+    :repeated_purchase(id) => "there's already a purchase #{id}"
+    :unknown_purchase(id) => "there's no earlier purchase #{id} to report"
+  }
+}
+
+pub fn disagreement_text(disagreement: Disagreement) -> Text {
+  detail = match disagreement {
+    :on_score(comparison) => comparison_text(comparison)
+    :on_profile(sale) => "their profiles differ after {sale_text(sale)}"
+  }
+
+  "old and new disagree before any report: {detail}"
+}
+
+fn comparison_text(comparison: Comparison) -> Text {
+  "{sale_text(comparison.sale)}: old {assessment_text(comparison.legacy)}, "
+    + "new {assessment_text(comparison.replacement)}"
+}
+
+fn assessment_text(assessment: Assessment) -> Text {
+  "{assessment.decision.name} (score {assessment.score})"
+}
+
+fn sale_text(sale: Sale) -> Text {
+  "#{sale.id} on card {sale.card} ({purchase_text(sale.purchase)})"
+}
+
+fn purchase_text(purchase: Purchase) -> Text {
+  "{Money.units(purchase.cents)} at shop {purchase.shop}"
+}
+
+fn average_text(average: Int) -> Text { "{Money.units(average / units_per_cent)}" }
