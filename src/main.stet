@@ -1,4 +1,4 @@
-// unlearn compare [FILE]
+// unlearn demo | invent | compare [FILE]
 //
 // Runs card purchases through the older C profile and through its replacement, which can unlearn
 // fraud, and lists the decisions that change.
@@ -6,12 +6,21 @@ import cli
 import io
 import system
 import ./events
+import ./invent
 import ./shadow { BadEvent, Disagreement, Event, Shadow }
 import ./wording
 
 // Compares an older card-spending profile with one that can unlearn fraud.
 type Command =
-  | compare(Compare)  // run a CSV file of purchases and reports through both
+  | demo(Invention)    // run invented purchases and reports through both
+  | invent(Invention)  // print the same invented events as CSV
+  | compare(Compare)   // run a CSV file of purchases and reports through both
+
+data Invention {
+  seed: Int = 1,                // the same seed gives the same events
+  cards: invent.CardCount = 4,  // how many cards to spread the purchases over
+  purchases: Size = 600,        // how many purchases to invent
+}
 
 data Compare {
   file: cli.File?,  // standard input if it's left out
@@ -19,12 +28,24 @@ data Compare {
 }
 
 Command is cli.Cli
+Invention is cli.Cli
 Compare is cli.Cli { file as "FILE" }
 
 const disagreed: u8 = 1
 const bad_input: u8 = 2
 
 type Failure { exit_code: u8, message: Text }
+
+fn Invention.events(self) -> List<Event> { invent.events(@seed, @cards, @purchases) }
+
+fn demo(options: Invention) {
+  var shadow = Shadow()
+  for event in options.events() {
+    apply(edit shadow, event) catch BadEvent(_) { panic("invented events are valid") }
+  }
+
+  print_summary(shadow)
+}
 
 fn read_events(file: cli.File?) -> List<events.NumberedEvent> {
   // The cells that matter are ASCII, so a stray byte in one of them is still refused.
@@ -42,7 +63,8 @@ fn compare(options: Compare) {
     }
   }
 
-  print_results(shadow, options.profiles)
+  if options.profiles { print_profiles(shadow) }
+  print_summary(shadow)
 }
 
 fn apply(edit shadow: Shadow, event: Event) {
@@ -55,22 +77,29 @@ fn apply(edit shadow: Shadow, event: Event) {
   }
 }
 
-fn print_results(shadow: Shadow, with_profiles: Bool) {
-  if with_profiles {
-    for card in shadow.cards.keys().sorted() {
-      pair = shadow.cards[card]
-      Console.print("card {card}, old: {wording.profile_text(pair.legacy.profile())}")
-      Console.print("card {card}, new: {wording.profile_text(pair.replacement.profile)}")
-    }
+fn print_profiles(shadow: Shadow) {
+  for card in shadow.cards.keys().sorted() {
+    pair = shadow.cards[card]
+    Console.print("card {card}, old: {wording.profile_text(pair.legacy.profile())}")
+    Console.print("card {card}, new: {wording.profile_text(pair.replacement.profile)}")
   }
+}
 
+fn print_summary(shadow: Shadow) {
   for line in wording.summary_lines(shadow.totals) { Console.print(line) }
+}
+
+fn run(command: Command) {
+  match command {
+    :demo(options) => demo(options)
+    :invent(options) => for line in events.encode(options.events()).lines() { Console.print(line) }
+    :compare(options) => compare(options)
+  }
 }
 
 fn main() -> u8 {
   command = cli.read<Command>("unlearn") catch e { return cli.report(e) }
-  :compare(options) = command
-  compare(options) catch failure {
+  run(command) catch failure {
     return io.report(failure.exit_code, "unlearn: {system.unquoted_line(failure.message)}")
   }
 

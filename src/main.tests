@@ -29,6 +29,16 @@ test "a stolen card's decisions and profiles" with scenarios {
   })
 }
 
+test "the demo is a comparison of the invented events, and has changes to show" with scenarios {
+  with_tool(() => {
+    shown = run_command("demo")
+    expect shown.exit_code == 0 and shown.stdout.contains("changed  #")
+    expect run_command("compare", input: run_command("invent").stdout) == shown
+    expect run_command("invent --purchases 0") == CommandResult { stdout: header }
+    expect run_command("demo --cards 0").exit_code == 2
+  })
+}
+
 test "bad input is refused with its line" with scenarios {
   with_tool(() => {
     expect run_command("compare x") == refused("\"x\": no such file or folder")
