@@ -27,17 +27,21 @@ fn revision_line(entry: Entry) -> Text {
 
 pub fn summary_lines(totals: Totals) -> List<Text> {
   changes = totals.newly_declined + totals.newly_approved
+  purchases = totals.purchases.with_noun("purchase", "purchases")
+  agreed = totals.required_to_agree.with_commas()
   [
-    "{totals.purchases.with_noun("purchase", "purchases")}, {totals.frauds} confirmed as fraud.",
-    "Old and new agreed on the {totals.required_to_agree} made before any report on their card.",
+    "{purchases}, {totals.frauds.with_commas()} confirmed as fraud.",
+    "Old and new agreed on the {agreed} made before any report on their card.",
     "{changes.with_noun("later decision", "later decisions")} changed: "
-      + "{totals.newly_declined} now declined, {totals.newly_approved} now approved.",
+      + "{totals.newly_declined.with_commas()} now declined, "
+      + "{totals.newly_approved.with_commas()} now approved.",
   ]
 }
 
 pub fn profile_text(profile: Profile) -> Text {
   shops = profile.slots.filter(slot => slot.weight > 0).map(slot => slot.shop).sorted()
-  "usually {average_text(profile.mean)}, give or take {average_text(profile.deviation)}, at shops {shops}"
+  "usually {average_text(profile.mean)}, give or take {average_text(profile.deviation)}, "
+    + "at shops {shops}"
 }
 
 pub fn bad_event_text(problem: BadEvent) -> Text {

@@ -1,0 +1,28 @@
+import ./legacy { Decision }
+
+test "a summary's numbers all have commas" {
+  totals = Totals {
+    purchases: 9000,
+    frauds: 1000,
+    required_to_agree: 2000,
+    newly_declined: 3000,
+    newly_approved: 1500,
+  }
+
+  expect summary_lines(totals) == [
+    "9,000 purchases, 1,000 confirmed as fraud.",
+    "Old and new agreed on the 2,000 made before any report on their card.",
+    "4,500 later decisions changed: 3,000 now declined, 1,500 now approved.",
+  ]
+}
+
+test "each change of hindsight is explained" {
+  (decision, hindsight, ending) = each(
+    (Decision.approved, Decision.declined, "declined, so it's unlearned too"),
+    (Decision.approved, Decision.approved, "approved after all, so it's learned again"),
+    (Decision.declined, Decision.approved, "approved, but its decline stands"),
+    (Decision.declined, Decision.declined, "declined after all"),
+  )
+  entry = Entry { id: 7, purchase: Purchase { shop: 3, cents: 5 }, decision, hindsight }
+  expect revision_line(entry).trim() == "without it, #7 (0.05 at shop 3) would have been {ending}"
+}
