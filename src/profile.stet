@@ -41,6 +41,13 @@ pub fn Profile.is_familiar(self, shop: u64) -> Bool {
 // The profile after it has learned a purchase. This has to round and break ties just as the C
 // module does.
 pub fn Profile.with_purchase(self, purchase: Purchase) -> Profile {
+  claim never panics
+  // The purchase's shop becomes familiar, and no other does.
+  claim result.is_familiar(purchase.shop)
+  claim every shop: u64 {
+    if result.is_familiar(shop) { shop == purchase.shop or @is_familiar(shop) }
+  }
+
   samples = min(@samples + 1, average_window)
   amount = purchase.cents * units_per_cent
   distance = (amount - @mean).abs()
