@@ -4,56 +4,130 @@
 
 import ./legacy { Assessment, Decision, Legacy }
 import ./profile { Profile, Purchase }
+import ./scoring { Verdict, judge }
 
 const checkpoint_interval = 32
 
 pub data Entry {
   id: u64,
   purchase: Purchase,
-  decision: Decision,   // What was decided at the time. A rebuild never changes this.
-  hindsight: Decision,  // What would have been decided without the fraud that's known by now.
+  decision: Decision,  // What was decided at the time. A rebuild never changes this.
+  verdict: Verdict,    // The latest scoring, which leaves out the fraud that's known by now.
   is_fraud: Bool = false,
 }
 
+// What would have been decided without the fraud that's known by now.
+pub fn Entry.hindsight(self) -> Decision { @verdict.assessment.decision }
+
 pub fn Entry.is_learned(self) -> Bool {
-  @decision == :approved and @hindsight == :approved and not @is_fraud
+  @decision == :approved and @hindsight() == :approved and not @is_fraud
+}
+
+// A past purchase for which a rebuild changed the hindsight.
+pub data Revision { id: u64, purchase: Purchase, decision: Decision, hindsight: Decision }
+
+// The profile that these entries give, worked out from the start with no checkpoints.
+pub spec fn replay(entries: [Entry]) -> Profile {
+  last = entries.last() else return Profile {}
+  before = replay(entries[..entries.size - 1])
+  if last.is_learned() { before.with_purchase(last.purchase) } else { before }
+}
+
+// Each purchase was last scored against what came before it, and so not against itself.
+pub spec fn is_scored_in_order(entries: [Entry]) -> Bool {
+  every at, entry in entries {
+    entry.verdict.profile == replay(entries[..at]) and entry.verdict.purchase == entry.purchase
+  }
 }
 
 pub type Card {
   pub readonly profile: Profile = Profile {},
   pub readonly entries: List<Entry> = [],
-  // Checkpoint n is the profile just before entry n * checkpoint_interval.
   checkpoints: List<Profile> = [],
 }
+  claim @profile == replay(@entries)
+  claim is_scored_in_order(@entries)
+  claim @checkpoints.size == @entries.size.ceil_div(checkpoint_interval)
+  claim every n, checkpoint in @checkpoints {
+    checkpoint == replay(@entries[..n * checkpoint_interval])
+  }
 
-pub fn Card.new() -> Card { Card {} }
+pub fn Card.new() -> Card {
+  claim result.entries.is_empty()
+
+  Card {}
+}
 
 // Scores a purchase, and then learns it if it's approved.
 pub fn Card.authorize(edit self, id: u64, purchase: Purchase) -> Assessment {
-  assessment = Legacy.score(@profile, purchase)
-  @append(Entry { id, purchase, decision: assessment.decision, hindsight: assessment.decision })
-  assessment
+  // The answer is the C module's, for the profile as it was before this purchase.
+  claim before Legacy.score(asked, about) { asked == old @profile and about == purchase }
+  claim last Legacy.score returned answer and answer == result
+  claim @profile == match result.decision {
+    :approved => (old @profile).with_purchase(purchase)
+    :declined => old @profile
+  }
+
+  // The history gains this purchase and its decision, and is otherwise the same.
+  claim @entries.size == old @entries.size + 1 and @entries[..old @entries.size] == old @entries
+  claim @entries.last() is some(added)
+    and added.id == id
+    and added.purchase == purchase
+    and added.decision == result.decision
+    and not added.is_fraud
+
+  verdict = judge(@profile, purchase)
+  @append(Entry { id, purchase, decision: verdict.assessment.decision, verdict })
+  verdict.assessment
 }
 
 // Rebuilds the profile without the entry at this position. The later purchases are scored again,
-// since the fraud may be why one was approved. Returns those for which hindsight has changed.
-pub fn Card.report_fraud(edit self, position: Size) -> List<Entry> {
+// since the fraud may be why one was approved.
+pub fn Card.report_fraud(edit self, position: Size) -> List<Revision> {
   require position < @entries.size
+
+  // That entry is marked, and no purchase, decision or earlier report is lost or altered.
+  claim @entries.size == old @entries.size
+  claim every at, entry in @entries {
+    is_same_record(entry, (old @entries)[at], is_reported: at == position)
+  }
 
   var undone = @rewind(position / checkpoint_interval)
   undone[position % checkpoint_interval].is_fraud = true
 
-  var revised = List<Entry>()
-  for earlier in undone {
-    entry = Entry { ..earlier, hindsight: Legacy.score(@profile, earlier.purchase).decision }
-    if entry.hindsight != earlier.hindsight and not entry.is_fraud { revised.push(entry) }
+  var revisions = List<Revision>()
+  for done, earlier in undone {
+    invariant @entries.size == position / checkpoint_interval * checkpoint_interval + done
+    invariant every at, entry in @entries {
+      is_same_record(entry, (old @entries)[at], is_reported: at == position)
+    }
+
+    entry = Entry { ..earlier, verdict: judge(@profile, earlier.purchase) }
+    if entry.hindsight() != earlier.hindsight() and not entry.is_fraud {
+      revisions.push(entry.revision())
+    }
+
     @append(entry)
   }
 
-  revised
+  revisions
+}
+
+pub spec fn is_same_record(now: Entry, before: Entry, is_reported: Bool) -> Bool {
+  now.id == before.id
+    and now.purchase == before.purchase
+    and now.decision == before.decision
+    and now.is_fraud == (before.is_fraud or is_reported)
+}
+
+fn Entry.revision(self) -> Revision {
+  Revision { id: @id, purchase: @purchase, decision: @decision, hindsight: @hindsight() }
 }
 
 fn Card.append(edit self, entry: Entry) {
+  proved require entry.verdict.profile == @profile and entry.verdict.purchase == entry.purchase
+  claim @entries == old @entries + [entry]
+
   if @entries.size % checkpoint_interval == 0 { @checkpoints.push(@profile) }
   @entries.push(entry)
   if entry.is_learned() { @profile = @profile.with_purchase(entry.purchase) }
@@ -61,6 +135,10 @@ fn Card.append(edit self, entry: Entry) {
 
 // Puts the card back as it was at a checkpoint, and returns the entries that came after it.
 fn Card.rewind(edit self, checkpoint: Size) -> List<Entry> {
+  require checkpoint < @checkpoints.size
+  claim @entries == (old @entries)[..checkpoint * checkpoint_interval]
+  claim result == (old @entries)[checkpoint * checkpoint_interval..]
+
   @profile = @checkpoints[checkpoint]
   @checkpoints.truncate(checkpoint)
   @entries.split_off(checkpoint * checkpoint_interval)

@@ -59,7 +59,7 @@ test "a purchase that only the fraud let through is unlearned with it" {
   expect card.buy(Purchase { shop: thief, cents: 40_00 }) == :approved
   expect card.buy(Purchase { shop: thief, cents: 90_00 }) == :approved
 
-  expect card.report_fraud(8).map(entry => (entry.id, entry.hindsight)) == [(9, :declined)]
+  expect card.report_fraud(8).map(revised => (revised.id, revised.hindsight)) == [(9, :declined)]
   expect card.profile == settled_card().profile
 }
 
@@ -69,7 +69,7 @@ test "a purchase that only the fraud got declined stays unlearned" {
   expect card.buy(Purchase { shop: thief, cents: 30_00 }) == :approved
   expect card.buy(Purchase { shop: 8, cents: 69_00 }) == :declined
 
-  expect card.report_fraud(9).map(entry => (entry.id, entry.hindsight)) == [(10, :approved)]
+  expect card.report_fraud(9).map(revised => (revised.id, revised.hindsight)) == [(10, :approved)]
   expect not card.profile.is_familiar(8)
   expect card.profile == card_of(card.entries[..9].map(entry => entry.purchase)).profile
 }

@@ -42,6 +42,7 @@ pub fn Profile.is_familiar(self, shop: u64) -> Bool {
 // module does.
 pub fn Profile.with_purchase(self, purchase: Purchase) -> Profile {
   claim never panics
+
   // The purchase's shop becomes familiar, and no other does.
   claim result.is_familiar(purchase.shop)
   claim every shop: u64 {

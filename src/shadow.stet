@@ -1,6 +1,6 @@
 // Runs the older C module and its replacement side by side, on the same events.
 
-import ./card { Card, Entry }
+import ./card { Card, Revision }
 import ./legacy { Assessment, LegacyCard }
 import ./profile { Purchase }
 
@@ -10,8 +10,8 @@ pub type Event = purchase(Sale) | fraud(id: u64)
 // What each system made of one purchase.
 pub data Comparison { sale: Sale, legacy: Assessment, replacement: Assessment }
 
-// The fraud that was taken out of a card's profile, and the entries for which hindsight changed.
-pub data Rebuild { fraud: Sale, revised: List<Entry> }
+// The fraud that was taken out of a card's profile, and the purchases for which hindsight changed.
+pub data Rebuild { fraud: Sale, revisions: List<Revision> }
 
 pub type Finding = changed(Comparison) | rebuilt(Rebuild)
 
@@ -94,6 +94,6 @@ fn Shadow.report_fraud(edit self, id: u64) -> Rebuild? {
   @totals.frauds += 1
   Rebuild {
     fraud: Sale { id, card: place.card, purchase: entry.purchase },
-    revised: pair.replacement.report_fraud(place.position),
+    revisions: pair.replacement.report_fraud(place.position),
   }
 }

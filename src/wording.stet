@@ -1,6 +1,6 @@
 // What the command prints, for the people in the fraud unit.
 
-import ./card { Entry }
+import ./card { Revision }
 import ./events { Money }
 import ./legacy { Assessment }
 import ./profile { Profile, Purchase, units_per_cent }
@@ -10,19 +10,19 @@ pub fn finding_lines(finding: Finding) -> List<Text> {
   match finding {
     :changed(comparison) => ["changed  {comparison_text(comparison)}"]
     :rebuilt(rebuild) =>
-      ["fraud    {sale_text(rebuild.fraud)}"] + rebuild.revised.map(revision_line)
+      ["fraud    {sale_text(rebuild.fraud)}"] + rebuild.revisions.map(revision_line)
   }
 }
 
-fn revision_line(entry: Entry) -> Text {
-  outcome = match (entry.decision, entry.hindsight) {
+fn revision_line(revision: Revision) -> Text {
+  outcome = match (revision.decision, revision.hindsight) {
     (:approved, :declined) => "would have been declined, so it's unlearned too"
     (:approved, :approved) => "would have been approved after all, so it's learned again"
     (:declined, :approved) => "would have been approved, but its decline stands"
     (:declined, :declined) => "would have been declined after all"
   }
 
-  "           without it, #{entry.id} ({purchase_text(entry.purchase)}) {outcome}"
+  "           without it, #{revision.id} ({purchase_text(revision.purchase)}) {outcome}"
 }
 
 pub fn summary_lines(totals: Totals) -> List<Text> {

@@ -23,6 +23,7 @@ test "each change of hindsight is explained" {
     (Decision.declined, Decision.approved, "approved, but its decline stands"),
     (Decision.declined, Decision.declined, "declined after all"),
   )
-  entry = Entry { id: 7, purchase: Purchase { shop: 3, cents: 5 }, decision, hindsight }
-  expect revision_line(entry).trim() == "without it, #7 (0.05 at shop 3) would have been {ending}"
+  revision = Revision { id: 7, purchase: Purchase { shop: 3, cents: 5 }, decision, hindsight }
+  expect revision_line(revision).trim()
+    == "without it, #7 (0.05 at shop 3) would have been {ending}"
 }
