@@ -1,0 +1,66 @@
+// SPEC.md's rules about any card, whatever purchases and reports it has had. This file is all
+// proof, and none of it runs.
+
+import ./card { Card, Entry, is_scored_in_order, replay }
+import ./legacy { Decision }
+import ./profile { Profile, Purchase }
+
+// The profile of a new card that's shown only these purchases, and has never had a report.
+pub spec fn shown_only(
+  purchases: [Purchase],
+  decide: fn(Profile, Purchase) -> Decision,
+) -> Profile {
+  last = purchases.last() else return Profile {}
+  before = shown_only(purchases[..purchases.size - 1], decide)
+  if decide(before, last) == :approved { before.with_purchase(last) } else { before }
+}
+
+// A proof can't see into C, so these rules are about any function that gives the answers that the C
+// module gave. There is one, as long as it always answers the same question in the same way.
+pub spec fn is_scored_by(entries: [Entry], decide: fn(Profile, Purchase) -> Decision) -> Bool {
+  every entry in entries {
+    entry.hindsight() == decide(entry.verdict.profile, entry.verdict.purchase)
+  }
+}
+
+// The purchases that weren't fraud, apart from any that were declined and wouldn't be now. Those
+// have to stay out, or a declined purchase would make its shop familiar.
+pub spec fn without_fraud(entries: [Entry]) -> [Purchase] {
+  last = entries.last() else return []
+  before = without_fraud(entries[..entries.size - 1])
+  is_wrongly_declined = last.decision == :declined and last.hindsight() == :approved
+  if last.is_fraud or is_wrongly_declined { before } else { before + [last.purchase] }
+}
+
+pub proof fn profile_never_saw_the_fraud(card: Card, decide: fn(Profile, Purchase) -> Decision) {
+  require is_scored_by(card.entries, decide)
+  claim card.profile == shown_only(without_fraud(card.entries), decide)
+
+  replay_never_saw_the_fraud(card.entries, decide)
+}
+
+pub proof fn only_approved_purchases_make_a_shop_familiar(card: Card, shop: u64) {
+  require card.profile.is_familiar(shop)
+  claim any entry in card.entries {
+    entry.purchase.shop == shop and entry.decision == :approved and not entry.is_fraud
+  }
+
+  familiar_shop_was_learned(card.entries, shop)
+}
+
+proof fn replay_never_saw_the_fraud(entries: [Entry], decide: fn(Profile, Purchase) -> Decision) {
+  require is_scored_in_order(entries) and is_scored_by(entries, decide)
+  claim replay(entries) == shown_only(without_fraud(entries), decide)
+
+  if not entries.is_empty() {
+    replay_never_saw_the_fraud(entries[..entries.size - 1], decide)
+  }
+}
+
+proof fn familiar_shop_was_learned(entries: [Entry], shop: u64) {
+  claim if replay(entries).is_familiar(shop) {
+    any entry in entries { entry.purchase.shop == shop and entry.is_learned() }
+  }
+
+  if not entries.is_empty() { familiar_shop_was_learned(entries[..entries.size - 1], shop) }
+}
