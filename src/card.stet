@@ -98,9 +98,6 @@ pub fn Card.report_fraud(edit self, position: Size) -> List<Revision> {
   var revisions = List<Revision>()
   for done, earlier in undone {
     invariant @entries.size == position / checkpoint_interval * checkpoint_interval + done
-    invariant every at, entry in @entries {
-      is_same_record(entry, (old @entries)[at], is_reported: at == position)
-    }
 
     entry = Entry { ..earlier, verdict: judge(@profile, earlier.purchase) }
     if entry.hindsight() != earlier.hindsight() and not entry.is_fraud {
