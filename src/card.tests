@@ -113,3 +113,31 @@ test "after any mix of purchases and reports, it's as if the fraud had never hap
 
   expect card.profile == legacy_profile_of(standing.map(((_, kept)) => kept))
 }
+
+test "a report's revisions are just the purchases that the C module would now decide differently" (
+  seed: u32,
+) {
+  var rng = random.new(seed), card = Card()
+  for _ in 0..70 {
+    _ = card.buy(Purchase {
+      shop: u64(rng.below(8)),
+      cents: rng.between(1, 10) * rng.between(1, 10_00),
+    })
+  }
+
+  var known = card.entries.map(entry => entry.decision), reported = Set<Int>()
+  for _ in 0..6 {
+    fraud = rng.below(70)
+    reported.add(fraud)
+    var model = LegacyCard.open(), expected = List<(u64, Decision)>()
+    for at, entry in card.entries {
+      if reported.has(at) { continue }
+      hindsight = Legacy.score(model.profile(), entry.purchase).decision
+      if hindsight != known[at] { expected.push((entry.id, hindsight)) }
+      known[at] = hindsight
+      if entry.decision == :approved { _ = model.authorize(entry.purchase) }
+    }
+
+    expect card.report_fraud(fraud).map(revised => (revised.id, revised.hindsight)) == expected
+  }
+}
