@@ -19,3 +19,17 @@
    profile. If they don't, the run stops and says so.
 5. After that, every decision on which the two systems differ is listed, and no other.
 6. What happens on one card never changes another card's profile.
+
+## Other rules
+- Each system learns by its own decisions. After a report, one may learn a purchase that the other
+  declined.
+- A `changed` line is for a different decision. A different score alone isn't listed.
+- A card's first five learned purchases score 0. If reports leave it with fewer, that applies again.
+- Averages and shops fade with each learned purchase, and not with time. A thirteenth shop pushes
+  out the weakest.
+- A declined purchase may be reported. A second report of a purchase is ignored, and a report can't
+  be withdrawn.
+- An amount is from 0.01 to 9999999999.99, so refunds and zero-amount checks are refused.
+- A malformed row is refused before anything runs. A repeated purchase id, or a report with no
+  earlier purchase, stops the run at that line, with no summary.
+- Nothing is saved between runs.
