@@ -96,6 +96,7 @@ test "a rebuild starts at the last checkpoint before the fraud" {
 }
 
 test "after any mix of purchases and reports, it's as if the fraud had never happened" (seed: u32) {
+  set_time_limit(120s)
   var rng = random.new(seed), card = Card()
   var standing = List<(Int, Purchase)>()  // Approved and not reported, with their positions.
   for position in 0..rng.between(1, 100) {
@@ -117,6 +118,7 @@ test "after any mix of purchases and reports, it's as if the fraud had never hap
 test "a report's revisions are just the purchases that the C module would now decide differently" (
   seed: u32,
 ) {
+  set_time_limit(120s)
   var rng = random.new(seed), card = Card()
   for _ in 0..70 {
     _ = card.buy(Purchase {

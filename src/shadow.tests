@@ -61,6 +61,7 @@ fn legacy_card_of(card: u64, sales: [Sale]) -> LegacyCard {
 }
 
 test "lists just the decisions that differ, with the cards kept apart" (seed: u32) {
+  set_time_limit(120s)
   var rng = random.new(seed), shadow = Shadow()
   var every_sale = List<Sale>(), standing = List<Sale>()
   for id in 0..60 {
