@@ -1,5 +1,5 @@
 import random
-import ./legacy { Legacy }
+import ./legacy { Decision, Legacy }
 import ./profile { Cents, Profile }
 
 fn buy(id: u64, card: u64, shop: u64, cents: Cents) -> Event {
@@ -92,4 +92,71 @@ test "lists just the decisions that differ, with the cards kept apart" (seed: u3
   for card, pair in shadow.cards {
     expect pair.replacement.profile == legacy_card_of(card, standing).profile()
   }
+}
+
+// What a report lists: each revised purchase's id, its decision and its hindsight.
+fn Shadow.report(edit self, id: u64) -> List<(u64, Decision, Decision)> {
+  some(:rebuilt(rebuild)) = @apply(:fraud(id)) else panic("the report was ignored")
+  expect rebuild.fraud.id == id
+  rebuild.revisions.map(revised => (revised.id, revised.decision, revised.hindsight))
+}
+
+// Card 1 usually spends 40.00 at shop 1, so a new shop is declined from 70.00. It then makes these
+// purchases, whose ids count from 100.
+fn shadow_after(purchases: [(u64, Cents)]) -> Shadow {
+  var shadow = Shadow()
+  for id in 0..8 { _ = shadow.apply(buy(u64(id), 1, 1, 40_00)) }
+  for at, (shop, cents) in purchases { _ = shadow.apply(buy(u64(100 + at), 1, shop, cents)) }
+  shadow
+}
+
+test "fraud that was already unlearned in hindsight is never learned again" {
+  var shadow = shadow_after([(1, 30_00), (66, 40_00), (66, 69_00)])
+  expect shadow.report(101) == [(102, :approved, :declined)]
+  expect shadow.report(102).is_empty()
+
+  // Without the small purchase, 102 would be approved again.
+  expect shadow.report(100).is_empty()
+  expect shadow.cards[1].replacement.profile == shadow_after([]).cards[1].replacement.profile
+  expect shadow.totals.frauds == 3
+}
+
+test "a report of a declined purchase is acted on" {
+  var shadow = shadow_after([(1, 30_00), (66, 69_00)])
+  expect shadow.report(101).is_empty()
+  expect shadow.apply(buy(200, 1, 1, 40_00)) is none
+  expect shadow.totals == Totals { purchases: 11, frauds: 1, required_to_agree: 10 }
+
+  // Nobody is told that confirmed fraud should have been approved.
+  expect shadow.report(100).is_empty()
+}
+
+test "a report lists the declined purchases that it revises" {
+  var shadow = shadow_after([(1, 50_00), (1, 20_00), (8, 71_00)])
+  expect shadow.report(101) == [(102, :declined, :approved)]
+  expect shadow.report(100) == [(102, :declined, :declined)]
+}
+
+test "a decision that's now approved is listed and counted as that" {
+  var shadow = shadow_after([(1, 30_00)])
+  _ = shadow.report(100)
+  expect shadow.apply(buy(200, 1, 8, 69_00)) is some(:changed(change))
+    and change.legacy == Assessment { score: 612, decision: :declined }
+    and change.replacement == Assessment { score: 590, decision: :approved }
+  expect shadow.totals
+    == Totals { purchases: 10, frauds: 1, required_to_agree: 9, newly_approved: 1 }
+}
+
+test "a difference in any part of the profiles stops the run" {
+  var shadow = shadow_after([]), wrong = shadow_after([(1, 40_00)]).cards[1].legacy.profile()
+  match each(0..5) {
+    0 => wrong.samples -= 1
+    1 => wrong.mean += 1
+    2 => wrong.deviation += 1
+    3 => wrong.slots[each(0, 11)].weight += 1
+    else => wrong.slots[each(0, 11)].shop += 1
+  }
+
+  LegacyCard.profile.answer_next(wrong)
+  expect shadow.apply(buy(100, 1, 1, 40_00)) fails Disagreement.on_profile(_)
 }
