@@ -92,12 +92,23 @@ pub fn Card.report_fraud(edit self, position: Size) -> List<Revision> {
     is_same_record(entry, (old @entries)[at], is_reported: at == position)
   }
 
+  claim result == revisions_between(old @entries, @entries)
+
+  // No other purchase enters or leaves the profile without being listed.
+  claim every at, entry in @entries {
+    if at != position and entry.is_learned() != (old @entries)[at].is_learned() {
+      any revision in result { revision.id == entry.id }
+    }
+  }
+
   var undone = @rewind(position / checkpoint_interval)
   undone[position % checkpoint_interval].is_fraud = true
 
   var revisions = List<Revision>()
+  proof same_entries_have_no_revisions(old @entries, @entries)
   for done, earlier in undone {
     invariant @entries.size == position / checkpoint_interval * checkpoint_interval + done
+    invariant revisions == revisions_between(old @entries, @entries)
 
     entry = Entry { ..earlier, verdict: judge(@profile, earlier.purchase) }
     if entry.hindsight() != earlier.hindsight() and not entry.is_fraud {
@@ -115,6 +126,29 @@ pub spec fn is_same_record(now: Entry, before: Entry, is_reported: Bool) -> Bool
     and now.purchase == before.purchase
     and now.decision == before.decision
     and now.is_fraud == (before.is_fraud or is_reported)
+}
+
+// Each purchase whose hindsight has changed, once and in order, apart from confirmed fraud.
+pub spec fn revisions_between(before: [Entry], now: [Entry]) -> [Revision] {
+  claim every at in 0..min(before.size, now.size) {
+    if not now[at].is_fraud and now[at].hindsight() != before[at].hindsight() {
+      any revision in result { revision.id == before[at].id }
+    }
+  }
+
+  last = now.last() else return []
+  earlier = revisions_between(before, now[..now.size - 1])
+  was = before.get(now.size - 1) else return earlier
+  hindsight = last.verdict.assessment.decision
+  if last.is_fraud or hindsight == was.verdict.assessment.decision { return earlier }
+  earlier + [Revision { id: was.id, purchase: was.purchase, decision: was.decision, hindsight }]
+}
+
+proof fn same_entries_have_no_revisions(before: [Entry], now: [Entry]) {
+  require now.is_prefix_of(before)
+  claim revisions_between(before, now).is_empty()
+
+  if not now.is_empty() { same_entries_have_no_revisions(before, now[..now.size - 1]) }
 }
 
 fn Entry.revision(self) -> Revision {
