@@ -2,6 +2,7 @@
 
 import ./card { Card, Revision }
 import ./legacy { Assessment, LegacyCard }
+import ./outcomes { acts_on_report, has_purchase, history }
 import ./profile { Purchase }
 
 pub data Sale { id: u64, card: u64, purchase: Purchase }
@@ -34,6 +35,7 @@ pub type Pair {
   pub readonly replacement: Card,
   has_report: Bool = false,
 }
+  claim @has_report == any entry in @replacement.entries { entry.is_fraud }
 
 type Place { card: u64, position: Size }
 
@@ -42,10 +44,31 @@ pub type Shadow {
   pub readonly totals: Totals = Totals {},
   places: Map<u64, Place> = Map(),  // By the purchase's id.
 }
+  // `places` finds every purchase and nothing else, so no two purchases share an id.
+  claim every id, place in @places {
+    history(@cards, place.card).get(place.position) is some(entry) and entry.id == id
+  }
+  claim every card, pair in @cards {
+    every position, entry in pair.replacement.entries {
+      @places.get(entry.id) == Place { card, position }
+    }
+  }
 
-pub fn Shadow.new() -> Shadow { Shadow {} }
+pub fn Shadow.new() -> Shadow {
+  claim result.cards.is_empty() and result.totals == Totals {}
+
+  Shadow {}
+}
 
 pub fn Shadow.apply(edit self, event: Event) -> Finding? {
+  claim if event is :fraud(id) {
+    if has_purchase(old self, id) {
+      succeeds and acts_on_report(id, old self, self, result)
+    } else {
+      fails BadEvent.unknown_purchase(unknown) and unknown == id and identical(self, old self)
+    }
+  }
+
   match event {
     :purchase(sale) => :changed(try @authorize(sale))
     :fraud(id) => :rebuilt(try @report_fraud(id))
