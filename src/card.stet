@@ -74,6 +74,7 @@ pub fn Card.authorize(edit self, id: u64, purchase: Purchase) -> Assessment {
     and added.id == id
     and added.purchase == purchase
     and added.decision == result.decision
+    and added.verdict.assessment == result
     and not added.is_fraud
 
   verdict = judge(@profile, purchase)

@@ -2,7 +2,8 @@
 // proved to do just this. None of this file runs.
 
 import ./card { Entry, is_same_record, revisions_between }
-import ./shadow { Finding, Pair, Sale, Shadow, Totals }
+import ./legacy { Assessment, LegacyCard }
+import ./shadow { Comparison, Finding, Pair, Sale, Shadow, Totals }
 
 // A card's purchases so far, in the replacement.
 pub spec fn history(cards: Map<u64, Pair>, card: u64) -> [Entry] {
@@ -54,4 +55,72 @@ spec fn marks_as_fraud(card: u64, position: Int, before: Shadow, now: Shadow) ->
     and identical(now.cards.get(card)?.legacy, before.cards.get(card)?.legacy)
     and now.totals.frauds == before.totals.frauds + 1
     and now.totals == Totals { ..before.totals, frauds: now.totals.frauds }
+}
+
+// The sale goes at the end of its own card's history, with the replacement's decision.
+pub spec fn records_sale(sale: Sale, before: Shadow, now: Shadow) -> Bool {
+  earlier = history(before.cards, sale.card)
+  entries = history(now.cards, sale.card)
+  entries.size == earlier.size + 1
+    and earlier.is_prefix_of(entries)
+    and entries.last() is some(added)
+    and added.id == sale.id
+    and added.purchase == sale.purchase
+    and added.decision == added.hindsight()
+    and not added.is_fraud
+    and changes_only(sale.card, before, now)
+}
+
+pub spec fn has_report(shadow: Shadow, card: u64) -> Bool {
+  any entry in history(shadow.cards, card) { entry.is_fraud }
+}
+
+// Both systems gave the latest sale the same score and decision, and were left with the same whole
+// profile.
+pub spec fn agrees(card: u64, now: Shadow) -> Bool {
+  replacement = now.cards[card].replacement
+  (last LegacyCard.authorize returned answer and answer == latest_assessment(card, now))
+    and (last LegacyCard.profile returned profile and profile == replacement.profile)
+}
+
+// This says more than `not agrees`, which would be true if the older system were never asked.
+pub spec fn disagrees(card: u64, now: Shadow) -> Bool {
+  replacement = now.cards[card].replacement
+  (last LegacyCard.authorize returned answer and answer != latest_assessment(card, now))
+    or (last LegacyCard.profile returned profile and profile != replacement.profile)
+}
+
+// A sale is listed if the two decisions differ, and only then. Each total counts what its name
+// says.
+pub spec fn lists_and_counts(
+  sale: Sale,
+  legacy: Assessment,
+  before: Shadow,
+  now: Shadow,
+  finding: Finding?,
+) -> Bool {
+  replacement = latest_assessment(sale.card, now) else return false
+  is_newly_declined = legacy.decision == :approved and replacement.decision == :declined
+  is_newly_approved = legacy.decision == :declined and replacement.decision == :approved
+  is_listed_rightly = if is_newly_declined or is_newly_approved {
+    finding == Finding.changed(Comparison { sale, legacy, replacement })
+  } else {
+    finding is none
+  }
+
+  had_to_agree = not has_report(before, sale.card)
+  is_listed_rightly
+    and now.totals.purchases == before.totals.purchases + 1
+    and now.totals.frauds == before.totals.frauds
+    and now.totals.required_to_agree == before.totals.required_to_agree + one_if(had_to_agree)
+    and now.totals.newly_declined == before.totals.newly_declined + one_if(is_newly_declined)
+    and now.totals.newly_approved == before.totals.newly_approved + one_if(is_newly_approved)
+}
+
+spec fn latest_assessment(card: u64, shadow: Shadow) -> Assessment? {
+  history(shadow.cards, card).last()?.verdict.assessment
+}
+
+spec fn one_if(condition: Bool) -> Int {
+  if condition { 1 } else { 0 }
 }

@@ -2,7 +2,10 @@
 
 import ./card { Card, Revision }
 import ./legacy { Assessment, LegacyCard }
-import ./outcomes { acts_on_report, has_purchase, history }
+import ./outcomes {
+  acts_on_report, agrees, disagrees, has_purchase, has_report, history, lists_and_counts,
+  records_sale,
+}
 import ./profile { Purchase }
 
 pub data Sale { id: u64, card: u64, purchase: Purchase }
@@ -67,6 +70,45 @@ pub fn Shadow.apply(edit self, event: Event) -> Finding? {
     } else {
       fails BadEvent.unknown_purchase(unknown) and unknown == id and identical(self, old self)
     }
+  }
+
+  claim if event is :purchase(sale) {
+    if has_purchase(old self, sale.id) {
+      fails BadEvent.repeated_purchase(repeated)
+        and repeated == sale.id
+        and identical(self, old self)
+    } else {
+      records_sale(sale, old self, self) and not fails BadEvent(_)
+    }
+  }
+
+  // Until a card has a report, a sale stops the run just if the two systems differ.
+  claim if event is :purchase(sale) and succeeds {
+    has_report(old self, sale.card) or agrees(sale.card, self)
+  }
+
+  claim if event is :purchase(sale) and fails Disagreement(_) {
+    not has_report(old self, sale.card) and disagrees(sale.card, self)
+  }
+
+  claim if event is :purchase(sale) and succeeds {
+    last LegacyCard.authorize returned legacy
+      and lists_and_counts(sale, legacy, old self, self, result)
+  }
+
+  // The older system keeps one profile for each card. It's shown each sale once, on the sale's own
+  // card, and it's that card's final profile that's compared.
+  claim LegacyCard.authorize.calls.size <= 1
+  claim before LegacyCard.open() { event is :purchase(sale) and not (old @cards).has(sale.card) }
+  claim before LegacyCard.authorize(handle, purchase) {
+    event is :purchase(sale)
+      and purchase == sale.purchase
+      and if (old @cards).get(sale.card) is some(pair) { identical(handle, pair.legacy) }
+  }
+
+  claim before LegacyCard.profile(_) { LegacyCard.authorize called }
+  claim every LegacyCard.profile(handle) returned _ {
+    event is :purchase(sale) and identical(handle, @cards[sale.card].legacy)
   }
 
   match event {
