@@ -39,6 +39,17 @@ type Failure { exit_code: u8, message: Text }
 fn Invention.events(self) -> List<Event> { invent.events(@seed, @cards, @purchases) }
 
 fn demo(options: Invention) {
+  // Each event is applied once and in order.
+  claim before apply(_, event) {
+    last Invention.events returned invented and invented.get(apply.calls.size) == event
+  }
+
+  claim if succeeds {
+    last Invention.events returned invented and apply.calls.size == invented.size
+  }
+
+  claim if succeeds { apply never failed }
+
   var shadow = Shadow()
   for event in options.events() {
     apply(edit shadow, event) catch BadEvent(_) { panic("invented events are valid") }
@@ -55,6 +66,19 @@ fn read_events(file: cli.File?) -> List<events.NumberedEvent> {
 }
 
 fn compare(options: Compare) {
+  // Each event is applied once and in order, and the first that fails ends the run.
+  claim before apply(_, event) {
+    apply never failed
+      and last read_events returned rows
+      and rows.get(apply.calls.size)?.event == event
+  }
+
+  claim if succeeds {
+    last read_events returned rows and apply.calls.size == rows.size
+  }
+
+  claim if succeeds { apply never failed }
+
   var shadow = Shadow()
   for numbered in read_events(options.file) {
     apply(edit shadow, numbered.event) catch BadEvent(problem) {
@@ -67,14 +91,32 @@ fn compare(options: Compare) {
   print_summary(shadow)
 }
 
+spec fn as_lines(lines: [Text]) -> [u8] { lines.flat_map(line => "{line}\n".bytes) }
+
 fn apply(edit shadow: Shadow, event: Event) {
+  claim Shadow.apply.calls.size == 1
+  claim before Shadow.apply(given, applied) { identical(given, old shadow) and applied == event }
+  claim fails == (Shadow.apply failed _)
+  claim (Shadow.apply failed Disagreement(_)) == (fails Failure(failure) and failure.exit_code == 1)
+
+  // All that's found is printed, and nothing else.
+  claim if succeeds {
+    last Shadow.apply returned finding
+      and io.printed()
+        == if finding is some(found) { as_lines(wording.finding_lines(found)) } else { [] }
+  }
+
   finding = shadow.apply(event) catch Disagreement(disagreement) {
     fail Failure { exit_code: disagreed, message: wording.disagreement_text(disagreement) }
   }
 
-  if finding is some(found) {
-    for line in wording.finding_lines(found) { Console.print(line) }
-  }
+  if finding is some(found) { print_lines(wording.finding_lines(found)) }
+}
+
+fn print_lines(lines: [Text]) {
+  claim io.printed() == as_lines(lines)
+
+  for line in lines { Console.print(line) }
 }
 
 fn print_profiles(shadow: Shadow) {
@@ -85,9 +127,7 @@ fn print_profiles(shadow: Shadow) {
   }
 }
 
-fn print_summary(shadow: Shadow) {
-  for line in wording.summary_lines(shadow.totals) { Console.print(line) }
-}
+fn print_summary(shadow: Shadow) { print_lines(wording.summary_lines(shadow.totals)) }
 
 fn run(command: Command) {
   match command {

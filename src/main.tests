@@ -1,6 +1,7 @@
 // These tests run the real main on a simulated machine.
 import server/scenarios { CommandResult, run_command, start_command }
-import ./legacy { Assessment, Legacy }
+import ./legacy { Assessment, Legacy, LegacyCard }
+import ./profile { Profile }
 
 const stolen_card: [u8] = embed "../examples/stolen-card.csv"
 const header = "event,id,card,shop,amount\n"
@@ -26,6 +27,48 @@ test "a stolen card's decisions and profiles" with scenarios {
     """
   with_tool(() => {
     expect run_command("compare stolen.csv --profiles") == CommandResult { stdout: expected + "\n" }
+  })
+}
+
+// Eight purchases of 40.00 at shop 1, whose ids are the card's number and one more digit.
+fn usual_rows(card: Int) -> Text {
+  List.filled_by(8, n => "purchase,{card}{n},{card},1,40.00\n").join("")
+}
+
+test "every kind of revision is printed, under its own card's report" with scenarios {
+  rows = """
+    purchase,100,1,1,50.00
+    purchase,200,2,1,30.00
+    purchase,101,1,1,20.00
+    purchase,201,2,66,40.00
+    purchase,102,1,8,71.00
+    purchase,202,2,66,69.00
+    fraud,101,,,
+    fraud,201,,,
+    fraud,100,,,
+    fraud,200,,,
+    fraud,200,,,
+    fraud,102,,,
+    purchase,103,1,9,69.00
+    """
+  expected = """
+    fraud    #101 on card 1 (20.00 at shop 1)
+               without it, #102 (71.00 at shop 8) would have been approved, but its decline stands
+    fraud    #201 on card 2 (40.00 at shop 66)
+               without it, #202 (69.00 at shop 66) would have been declined, so it's unlearned too
+    fraud    #100 on card 1 (50.00 at shop 1)
+               without it, #102 (71.00 at shop 8) would have been declined after all
+    fraud    #200 on card 2 (30.00 at shop 1)
+               without it, #202 (69.00 at shop 66) would have been approved after all, so it's learned again
+    fraud    #102 on card 1 (71.00 at shop 8)
+    changed  #103 on card 1 (69.00 at shop 9): old declined (score 615), new approved (score 590)
+    23 purchases, 5 confirmed as fraud.
+    Old and new agreed on the 22 made before any report on their card.
+    1 later decision changed: 0 now declined, 1 now approved.
+    """
+  with_tool(() => {
+    expect run_command("compare", input: header + usual_rows(1) + usual_rows(2) + rows)
+      == CommandResult { stdout: expected + "\n" }
   })
 }
 
@@ -58,6 +101,16 @@ test "a disagreement before any report stops the run with exit code 1" {
   message = "old and new disagree before any report: #1 on card 1 (38.00 at shop 10): "
     + "old approved (score 0), new declined (score 700)"
   expect apply(edit shadow, first) fails Failure { exit_code: 1, message: said } and said == message
+}
+
+test "different profiles end the tool with 1, and no summary" with scenarios {
+  LegacyCard.profile.answer_next(Profile {})
+  message = "old and new disagree before any report: "
+    + "their profiles differ after #1 on card 1 (38.00 at shop 10)"
+  with_tool(() => {
+    expect run_command("compare stolen.csv")
+      == CommandResult { exit_code: 1, stderr: "unlearn: {message}\n" }
+  })
 }
 
 test "a reader that goes away ends the tool with 141" with scenarios {

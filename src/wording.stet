@@ -7,6 +7,13 @@ import ./profile { Profile, Purchase, units_per_cent }
 import ./shadow { BadEvent, Comparison, Disagreement, Finding, Sale, Totals }
 
 pub fn finding_lines(finding: Finding) -> List<Text> {
+  // A finding has a line of its own, and then one for each revision.
+  claim match finding {
+    :changed(_) => result.size == 1
+    :rebuilt(rebuild) => result.size == 1 + rebuild.revisions.size
+      and every at, revision in rebuild.revisions { result[1 + at] == revision_line(revision) }
+  }
+
   match finding {
     :changed(comparison) => ["changed  {comparison_text(comparison)}"]
     :rebuilt(rebuild) =>
