@@ -48,6 +48,22 @@ pub proof fn only_approved_purchases_make_a_shop_familiar(card: Card, shop: u64)
   familiar_shop_was_learned(card.entries, shop)
 }
 
+// However often a shop has been tried, it gets its full points until a purchase there is approved,
+// and again once those have all been reported. The numbers are README.md's, and not the code's.
+pub proof fn declines_and_fraud_earn_a_shop_nothing(card: Card, position: Size) {
+  require position < card.entries.size
+  require replay(card.entries[..position]).samples >= 5
+  require every earlier in card.entries[..position] {
+    earlier.purchase.shop != card.entries[position].purchase.shop
+      or earlier.decision == :declined
+      or earlier.is_fraud
+  }
+
+  claim card.entries[position].verdict.assessment.score >= 300
+
+  familiar_shop_was_learned(card.entries[..position], card.entries[position].purchase.shop)
+}
+
 proof fn replay_never_saw_the_fraud(entries: [Entry], decide: fn(Profile, Purchase) -> Decision) {
   require is_scored_in_order(entries) and is_scored_by(entries, decide)
   claim replay(entries) == shown_only(without_fraud(entries), decide)

@@ -1,5 +1,6 @@
 // These tests call the real C module. Their numbers were worked out by hand.
-import ./profile { Cents, Slot }
+import random
+import ./profile { Cents, Slot, Weight }
 
 const grocer: u64 = 1
 const stranger: u64 = 99
@@ -70,4 +71,60 @@ test "the same profile and purchase always get the same score" (
   first = Legacy.score(profile, purchase)
   _ = Legacy.score(other, purchase)
   expect Legacy.score(profile, purchase) == first
+}
+
+// An amount at or below the mean gets no points, so all of this score is for the shop.
+fn shop_points(profile: Profile, shop: u64) -> Score {
+  Legacy.score(Profile { ..profile, samples: 5, mean: 256 }, Purchase { shop, cents: 1 }).score
+}
+
+test "a shop's points fall with its weight, in every slot" {
+  at = each(0..12)
+  weights: List<Weight> = List.filled_by(1002, weight => weight) + [32_000]
+  for weight in weights {
+    var profile = Profile {}
+    profile.slots[at] = Slot { shop: grocer, weight }
+    points = shop_points(profile, grocer)
+    expect points == max(1000 - weight, 0) * 300 / 1000
+    expect (points < 300) == profile.is_familiar(grocer)
+  }
+}
+
+test "a shop that isn't familiar gets all of its points, whatever is in the slots" (
+  profile: Profile,
+  any_shop: u64,
+) {
+  for shop in profile.slots.map(slot => slot.shop) + [any_shop] {
+    if not profile.is_familiar(shop) { expect shop_points(profile, shop) == 300 }
+  }
+}
+
+test "a shop isn't mistaken for one whose id differs in a single bit" {
+  usual = card_after(5, 40_00).profile()
+  for bit in 0..64 { expect shop_points(usual, grocer ^ (u64(1) << bit)) == 300 }
+}
+
+// Free slots have the id 0, which is also a shop's.
+test "over a card's life, just the familiar shops get fewer points" (seed: u32) {
+  set_time_limit(120s)
+  var rng = random.new(seed), profile = Profile {}
+  for _ in 0..6 {
+    // A long run at one or two shops lets the others fade to nothing.
+    shop_count = rng.between(1, 16)
+    for _ in 0..rng.between(1, 300 / shop_count) {
+      profile = profile.with_purchase(Purchase { shop: u64(rng.below(shop_count)), cents: 40_00 })
+    }
+
+    for shop in 0..16 {
+      expect (shop_points(profile, u64(shop)) < 300) == profile.is_familiar(u64(shop))
+    }
+  }
+}
+
+test "the check on each answer refuses too few points for an unfamiliar shop" {
+  usual = card_after(5, 40_00).profile()
+  expect not charges_unfamiliar_shop(usual, stranger, 299)
+  expect charges_unfamiliar_shop(usual, stranger, 300)
+  expect charges_unfamiliar_shop(usual, grocer, 0)
+  expect charges_unfamiliar_shop(card_after(4, 40_00).profile(), stranger, 0)
 }

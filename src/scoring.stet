@@ -1,6 +1,6 @@
 // The replacement's one way to the C module's scoring.
 
-import ./legacy { Assessment, Legacy }
+import ./legacy { Assessment, Legacy, charges_unfamiliar_shop }
 import ./profile { Profile, Purchase }
 
 // An answer from the C module, along with the question. Only `judge` makes one, so a proof can rely
@@ -10,6 +10,7 @@ pub type Verdict {
   pub readonly profile: ProofOnly<Profile>,
   pub readonly purchase: ProofOnly<Purchase>,
 }
+  claim charges_unfamiliar_shop(@profile, @purchase.shop, @assessment.score)
 
 pub fn judge(profile: Profile, purchase: Purchase) -> Verdict {
   claim result.profile == profile and result.purchase == purchase
