@@ -49,10 +49,11 @@ pub proof fn only_approved_purchases_make_a_shop_familiar(card: Card, shop: u64)
 }
 
 // However often a shop has been tried, it gets its full points until a purchase there is approved,
-// and again once those have all been reported. The numbers are README.md's, and not the code's.
+// and again once those have all been reported. The numbers are written out, so that they don't
+// follow a change to the code's constants.
 pub proof fn declines_and_fraud_earn_a_shop_nothing(card: Card, position: Size) {
   require position < card.entries.size
-  require replay(card.entries[..position]).samples >= 5
+  require card.entries[..position].count(earlier => earlier.is_learned()) >= 5
   require every earlier in card.entries[..position] {
     earlier.purchase.shop != card.entries[position].purchase.shop
       or earlier.decision == :declined
@@ -61,6 +62,7 @@ pub proof fn declines_and_fraud_earn_a_shop_nothing(card: Card, position: Size) 
 
   claim card.entries[position].verdict.assessment.score >= 300
 
+  samples_count_what_was_learned(card.entries[..position])
   familiar_shop_was_learned(card.entries[..position], card.entries[position].purchase.shop)
 }
 
@@ -79,4 +81,10 @@ proof fn familiar_shop_was_learned(entries: [Entry], shop: u64) {
   }
 
   if not entries.is_empty() { familiar_shop_was_learned(entries[..entries.size - 1], shop) }
+}
+
+proof fn samples_count_what_was_learned(entries: [Entry]) {
+  claim replay(entries).samples == min(entries.count(entry => entry.is_learned()), 8)
+
+  if not entries.is_empty() { samples_count_what_was_learned(entries[..entries.size - 1]) }
 }

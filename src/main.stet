@@ -39,7 +39,8 @@ type Failure { exit_code: u8, message: Text }
 fn Invention.events(self) -> List<Event> { invent.events(@seed, @cards, @purchases) }
 
 fn demo(options: Invention) {
-  // Each event is applied once and in order.
+  // Each event is applied once and in order, to the same cards.
+  claim Shadow.new.calls.size <= 1
   claim before apply(_, event) {
     last Invention.events returned invented and invented.get(apply.calls.size) == event
   }
@@ -66,7 +67,8 @@ fn read_events(file: cli.File?) -> List<events.NumberedEvent> {
 }
 
 fn compare(options: Compare) {
-  // Each event is applied once and in order, and the first that fails ends the run.
+  // Each event is applied once and in order, to the same cards. The first that fails ends the run.
+  claim Shadow.new.calls.size <= 1
   claim before apply(_, event) {
     apply never failed
       and last read_events returned rows
