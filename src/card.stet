@@ -109,6 +109,7 @@ pub fn Card.report_fraud(edit self, position: Size) -> List<Revision> {
   proof same_entries_have_no_revisions(old @entries, @entries)
   for done, earlier in undone {
     invariant @entries.size == position / checkpoint_interval * checkpoint_interval + done
+
     // The entries that have been put back so far have all had their revisions listed.
     invariant revisions == revisions_between(old @entries, @entries)
 
