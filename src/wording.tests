@@ -27,3 +27,12 @@ test "each change of hindsight is explained" {
   expect revision_line(revision).trim()
     == "without it, #7 (0.05 at shop 3) would have been {ending}"
 }
+
+test "a card that has long spent 40.00 is shown as usually spending 40.00" {
+  var profile = Profile {}.with_purchase(Purchase { shop: 1, cents: each(30_00, 50_00) })
+  for _ in 0..100 {
+    profile = profile.with_purchase(Purchase { shop: 1, cents: 40_00 })
+  }
+
+  expect profile_text(profile) == "usually 40.00, give or take 0.00, at shops [1]"
+}
