@@ -36,3 +36,12 @@ test "a card that has long spent 40.00 is shown as usually spending 40.00" {
 
   expect profile_text(profile) == "usually 40.00, give or take 0.00, at shops [1]"
 }
+
+test "each average that's shown is within half a cent of the profile's" (profile: Profile) {
+  shown = profile_text(profile).replace(",", "").words().filter(word => word.contains("."))
+  expect shown.size == 2
+  for at, exact in [profile.mean, profile.deviation] {
+    cents = shown[at].replace(".", "").to_int() else panic("an amount has only digits and a point")
+    expect (cents * 256 - exact).abs() <= 128
+  }
+}
