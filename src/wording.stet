@@ -3,7 +3,7 @@
 import ./card { Revision }
 import ./events { Money }
 import ./legacy { Assessment }
-import ./profile { Profile, Purchase, units_per_cent }
+import ./profile { Average, Profile, Purchase, units_per_cent }
 import ./shadow { BadEvent, Comparison, Disagreement, Finding, Sale, Totals }
 
 pub fn finding_lines(finding: Finding) -> List<Text> {
@@ -84,4 +84,7 @@ fn purchase_text(purchase: Purchase) -> Text {
   "{Money.units(purchase.cents)} at shop {purchase.shop}"
 }
 
-fn average_text(average: Int) -> Text { "{Money.units(average / units_per_cent)}" }
+// To the nearest cent, since a fading average stops just short of the amount that it's moving to.
+fn average_text(average: Average) -> Text {
+  "{Money.units((average + units_per_cent / 2) / units_per_cent)}"
+}
