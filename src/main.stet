@@ -34,7 +34,8 @@ Compare is cli.Cli { file as "FILE" }
 const disagreed: u8 = 1
 const bad_input: u8 = 2
 
-type Failure { exit_code: u8, message: Text }
+type FailingCode = u8 where it > 0
+type Failure { exit_code: FailingCode, message: Text }
 
 fn Invention.events(self) -> List<Event> { invent.events(@seed, @cards, @purchases) }
 
@@ -132,6 +133,13 @@ fn print_profiles(shadow: Shadow) {
 fn print_summary(shadow: Shadow) { print_lines(wording.summary_lines(shadow.totals)) }
 
 fn run(command: Command) {
+  // The command that was asked for is run with its own options, and its failure is passed on.
+  claim before demo(options) { command == Command.demo(options) }
+  claim before compare(options) { command == Command.compare(options) }
+  claim if command is :demo(_) { demo called }
+  claim if command is :compare(_) { compare called }
+  claim if succeeds { demo never failed and compare never failed }
+
   match command {
     :demo(options) => demo(options)
     :invent(options) => for line in events.encode(options.events()).lines() { Console.print(line) }
@@ -140,6 +148,9 @@ fn run(command: Command) {
 }
 
 fn main() -> u8 {
+  // A run that was stopped never looks like a success.
+  claim if run failed _ { result != 0 }
+
   command = cli.read<Command>("unlearn") catch e { return cli.report(e) }
   run(command) catch failure {
     return io.report(failure.exit_code, "unlearn: {system.unquoted_line(failure.message)}")

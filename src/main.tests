@@ -113,6 +113,15 @@ test "different profiles end the tool with 1, and no summary" with scenarios {
   })
 }
 
+test "a disagreement ends the demo with 1 too" with scenarios {
+  LegacyCard.profile.answer_next(Profile {})
+  with_tool(() => {
+    stopped = run_command("demo")
+    expect stopped.exit_code == 1 and stopped.stdout == ""
+    expect stopped.stderr.contains("their profiles differ after #1 ")
+  })
+}
+
 test "a reader that goes away ends the tool with 141" with scenarios {
   with_tool(() => {
     process = start_command("compare stolen.csv")
