@@ -14,6 +14,15 @@ test "what's written reads back the same" (events: List<Event>) {
   expect decode(encode(events)).map(numbered => numbered.event) == events
 }
 
+test "a spreadsheet's export is read by its columns' names" {
+  sample = "\u{feff}id,amount,note,shop,card,event\r\n"
+    + "7,12.5,\"Smith, \"\"J\"\"\r\nand Sons\",30,002,purchase\r\n"
+    + "\r\n"
+    + "7,,chargeback,,,fraud"
+  sale = Sale { id: 7, card: 2, purchase: Purchase { shop: 30, cents: 12_50 } }
+  expect decode(sample).map(row => (row.line, row.event)) == [(2, :purchase(sale)), (5, :fraud(7))]
+}
+
 test "an amount is checked where it comes in" {
   expect refusal("purchase,1,1,1,0.01\npurchase,2,1,1,9999999999.99\n") == "accepted"
   expect refusal("purchase,1,1,1,{each("0", "-5.00", "10000000000.00")}\n")

@@ -82,6 +82,28 @@ test "the demo is a comparison of the invented events, and has changes to show" 
   })
 }
 
+test "each option reaches the inventor" with scenarios {
+  options = "--seed 7 --cards 9 --purchases 300"
+  invented = events.encode(invent.events(7, 9, 300))
+  with_tool(() => {
+    expect run_command("invent {options}") == CommandResult { stdout: invented }
+    expect run_command("demo {options}") == run_command("compare", input: invented)
+  })
+}
+
+test "each card's own profiles are printed, in the order of the cards' numbers" with scenarios {
+  rows = "purchase,1,10,5,8.00\npurchase,2,9,6,3.00\npurchase,3,9,4,5.00\nfraud,2,,,\n"
+  with_tool(() => {
+    shown = run_command("compare --profiles", input: header + rows).stdout
+    expect shown.lines().filter(line => line.starts_with("card ")) == [
+      "card 9, old: usually 4.00, give or take 1.00, at shops [4, 6]",
+      "card 9, new: usually 5.00, give or take 0.00, at shops [4]",
+      "card 10, old: usually 8.00, give or take 0.00, at shops [5]",
+      "card 10, new: usually 8.00, give or take 0.00, at shops [5]",
+    ]
+  })
+}
+
 test "bad input is refused with its line" with scenarios {
   with_tool(() => {
     expect run_command("compare x") == refused("\"x\": no such file or folder")
