@@ -137,6 +137,27 @@ test "a report lists the declined purchases that it revises" {
   expect shadow.report(100) == [(102, :declined, :declined)]
 }
 
+// This and the next test show what follows from the open questions in NOTES.md.
+test "hindsight takes the earlier declines as final" {
+  later: List<(u64, Cents)> = [(8, 69_00), (66, 72_00)]
+  unrobbed = shadow_after(later)
+  expect unrobbed.cards[1].replacement.entries.all(entry => entry.decision == :approved)
+
+  var shadow = shadow_after([(66, 30_00), later[0], later[1]])
+  expect shadow.report(100) == [(101, :declined, :approved), (102, :approved, :declined)]
+  expect shadow.cards[1].replacement.profile == shadow_after([]).cards[1].replacement.profile
+}
+
+test "a report that leaves four learned purchases lets any amount through" {
+  var shadow = Shadow()
+  for id in 0..4 { _ = shadow.apply(buy(u64(id), 1, 1, 40_00)) }
+  _ = shadow.apply(buy(100, 1, 66, 40_00))
+  _ = shadow.report(100)
+  expect shadow.apply(buy(101, 1, 66, 5_000_00)) is some(:changed(change))
+    and change.legacy == Assessment { score: 700, decision: :declined }
+    and change.replacement == Assessment { score: 0, decision: :approved }
+}
+
 test "a decision that's now approved is listed and counted as that" {
   var shadow = shadow_after([(1, 30_00)])
   _ = shadow.report(100)
