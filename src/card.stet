@@ -1,6 +1,6 @@
 // The replacement for the C module's profile upkeep. Rounding and forgotten shops make it
 // impossible to subtract a purchase from a profile, so a card keeps its purchases and some
-// checkpoints, and rebuilds the profile when one of the purchases turns out to be fraud.
+// checkpoints, and rebuilds the profile when one of the purchases gets a ruling.
 
 import ./legacy { Assessment, Decision, Legacy }
 import ./profile { Profile, Purchase }
@@ -8,22 +8,29 @@ import ./scoring { Verdict, judge }
 
 const checkpoint_interval = 32
 
+// How an investigation of a purchase ended.
+pub type Ruling = fraud | genuine
+
 pub data Entry {
   id: u64,
   purchase: Purchase,
-  decision: Decision,  // What was decided at the time. A rebuild never changes this.
-  verdict: Verdict,    // The latest scoring, which leaves out the fraud that's known by now.
-  is_fraud: Bool = false,
+  decision: Decision,      // What was decided at the time. A rebuild never changes this.
+  verdict: Verdict,        // The latest scoring, which goes by the rulings so far.
+  ruling: Ruling? = none,  // The latest one. A purchase that has none is open.
 }
 
-// What would have been decided without the fraud that's known by now.
+// What would have been decided, had the rulings on the earlier purchases been known.
 pub fn Entry.hindsight(self) -> Decision { @verdict.assessment.decision }
 
 pub fn Entry.is_learned(self) -> Bool {
-  @decision == :approved and @hindsight() == :approved and not @is_fraud
+  @decision == :approved and match @ruling {
+    none => @hindsight() == :approved
+    some(:fraud) => false
+    some(:genuine) => true
+  }
 }
 
-// A past purchase for which a rebuild changed the hindsight.
+// An open purchase for which a rebuild changed the hindsight.
 pub data Revision { id: u64, purchase: Purchase, decision: Decision, hindsight: Decision }
 
 // The profile that these entries give, worked out from the start with no checkpoints.
@@ -75,22 +82,26 @@ pub fn Card.authorize(edit self, id: u64, purchase: Purchase) -> Assessment {
     and added.purchase == purchase
     and added.decision == result.decision
     and added.verdict.assessment == result
-    and not added.is_fraud
+    and added.ruling is none
 
   verdict = judge(@profile, purchase)
   @append(Entry { id, purchase, decision: verdict.assessment.decision, verdict })
   verdict.assessment
 }
 
-// Rebuilds the profile without the entry at this position. The later purchases are scored again,
-// since the fraud may be why one was approved.
-pub fn Card.report_fraud(edit self, position: Size) -> List<Revision> {
+// Rebuilds the profile with this ruling on the entry at this position. The later purchases are
+// scored again, since that entry may be why one was approved or declined.
+pub fn Card.rule(edit self, position: Size, ruling: Ruling) -> List<Revision> {
   require position < @entries.size
 
-  // That entry is marked, and no purchase, decision or earlier report is lost or altered.
+  // That entry gets the ruling, and no purchase, decision or other ruling is lost or altered.
   claim @entries.size == old @entries.size
   claim every at, entry in @entries {
-    is_same_record(entry, (old @entries)[at], is_reported: at == position)
+    is_same_record(
+      entry,
+      (old @entries)[at],
+      new_ruling: if at == position { ruling } else { none },
+    )
   }
 
   claim result == revisions_between(old @entries, @entries)
@@ -103,7 +114,7 @@ pub fn Card.report_fraud(edit self, position: Size) -> List<Revision> {
   }
 
   var undone = @rewind(position / checkpoint_interval)
-  undone[position % checkpoint_interval].is_fraud = true
+  undone[position % checkpoint_interval].ruling = ruling
 
   var revisions = List<Revision>()
   proof same_entries_have_no_revisions(old @entries, @entries)
@@ -114,7 +125,7 @@ pub fn Card.report_fraud(edit self, position: Size) -> List<Revision> {
     invariant revisions == revisions_between(old @entries, @entries)
 
     entry = Entry { ..earlier, verdict: judge(@profile, earlier.purchase) }
-    if entry.hindsight() != earlier.hindsight() and not entry.is_fraud {
+    if entry.hindsight() != earlier.hindsight() and entry.ruling is none {
       revisions.push(entry.revision())
     }
 
@@ -124,17 +135,17 @@ pub fn Card.report_fraud(edit self, position: Size) -> List<Revision> {
   revisions
 }
 
-pub spec fn is_same_record(now: Entry, before: Entry, is_reported: Bool) -> Bool {
+pub spec fn is_same_record(now: Entry, before: Entry, new_ruling: Ruling?) -> Bool {
   now.id == before.id
     and now.purchase == before.purchase
     and now.decision == before.decision
-    and now.is_fraud == (before.is_fraud or is_reported)
+    and now.ruling == (new_ruling else before.ruling)
 }
 
-// Each purchase whose hindsight has changed, once and in order, apart from confirmed fraud.
+// Each open purchase whose hindsight has changed, once and in order.
 pub spec fn revisions_between(before: [Entry], now: [Entry]) -> [Revision] {
   claim every at in 0..min(before.size, now.size) {
-    if not now[at].is_fraud and now[at].hindsight() != before[at].hindsight() {
+    if now[at].ruling is none and now[at].hindsight() != before[at].hindsight() {
       any revision in result { revision.id == before[at].id }
     }
   }
@@ -143,7 +154,7 @@ pub spec fn revisions_between(before: [Entry], now: [Entry]) -> [Revision] {
   earlier = revisions_between(before, now[..now.size - 1])
   was = before.get(now.size - 1) else return earlier
   hindsight = last.verdict.assessment.decision
-  if last.is_fraud or hindsight == was.verdict.assessment.decision { return earlier }
+  if last.ruling is not none or hindsight == was.verdict.assessment.decision { return earlier }
   earlier + [Revision { id: was.id, purchase: was.purchase, decision: was.decision, hindsight }]
 }
 

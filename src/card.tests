@@ -50,7 +50,7 @@ test "fraud is unlearned wherever it lies among the checkpoints" {
     card_of(honest[..position] + [Purchase { shop: thief, cents: 55_00 }] + honest[position..])
   expect card.profile != legacy_profile_of(honest)
 
-  _ = card.report_fraud(position)
+  _ = card.rule(position, :fraud)
   expect card.profile == legacy_profile_of(honest)
 }
 
@@ -59,7 +59,7 @@ test "a purchase that only the fraud let through is unlearned with it" {
   expect card.buy(Purchase { shop: thief, cents: 40_00 }) == :approved
   expect card.buy(Purchase { shop: thief, cents: 90_00 }) == :approved
 
-  expect card.report_fraud(8).map(revised => (revised.id, revised.hindsight)) == [(9, :declined)]
+  expect card.rule(8, :fraud).map(revised => (revised.id, revised.hindsight)) == [(9, :declined)]
   expect card.profile == settled_card().profile
 }
 
@@ -69,7 +69,7 @@ test "a purchase that only the fraud got declined stays unlearned" {
   expect card.buy(Purchase { shop: thief, cents: 30_00 }) == :approved
   expect card.buy(Purchase { shop: 8, cents: 69_00 }) == :declined
 
-  expect card.report_fraud(9).map(revised => (revised.id, revised.hindsight)) == [(10, :approved)]
+  expect card.rule(9, :fraud).map(revised => (revised.id, revised.hindsight)) == [(10, :approved)]
   expect not card.profile.is_familiar(8)
   expect card.profile == card_of(card.entries[..9].map(entry => entry.purchase)).profile
 }
@@ -78,20 +78,20 @@ test "a second report of the same purchase changes nothing" {
   var card = settled_card()
   _ = card.buy(Purchase { shop: thief, cents: 40_00 })
   _ = card.buy(Purchase { shop: thief, cents: 90_00 })
-  _ = card.report_fraud(8)
-  expect card.report_fraud(8).is_empty()
+  _ = card.rule(8, :fraud)
+  expect card.rule(8, :fraud).is_empty()
   expect card.profile == settled_card().profile
 }
 
 test "reporting every purchase leaves an empty profile" {
   var card = card_of(List.filled(70, groceries))
-  for position in 0..70 { _ = card.report_fraud(position) }
+  for position in 0..70 { _ = card.rule(position, :fraud) }
   expect card.profile == Profile {}
 }
 
 test "a rebuild starts at the last checkpoint before the fraud" {
   var card = card_of(List.filled(100, groceries))
-  _ = card.report_fraud(70)
+  _ = card.rule(70, :fraud)
   expect Legacy.score.calls.size == 100 + (100 - 64)
 }
 
@@ -106,7 +106,7 @@ test "after any mix of purchases and reports, it's as if the fraud had never hap
 
     if rng.chance(0.08) {
       fraud = rng.between(0, position)
-      _ = card.report_fraud(fraud)
+      _ = card.rule(fraud, :fraud)
       standing.retain(((at, _)) => at != fraud)
       expect card.profile == legacy_profile_of(standing.map(((_, kept)) => kept))
     }
@@ -140,6 +140,46 @@ test "a report's revisions are just the purchases that the C module would now de
       if entry.decision == :approved { _ = model.authorize(entry.purchase) }
     }
 
-    expect card.report_fraud(fraud).map(revised => (revised.id, revised.hindsight)) == expected
+    expect card.rule(fraud, :fraud).map(revised => (revised.id, revised.hindsight)) == expected
+  }
+}
+
+test "a genuine purchase is learned in its place, whichever ruling comes first" {
+  later = [
+    Purchase { shop: thief, cents: 40_00 },
+    Purchase { shop: thief, cents: 90_00 },
+    groceries,
+  ]
+  var card = card_of(List.filled(8, groceries) + later)
+  if each(true, false) {
+    expect card.rule(9, :genuine).is_empty() and card.rule(8, :fraud).is_empty()
+  } else {
+    expect card.rule(8, :fraud).size == 1 and card.rule(9, :genuine).is_empty()
+  }
+
+  expect card.entries[9].hindsight() == :declined
+  expect card.profile == settled_card().profile.with_purchase(later[1]).with_purchase(groceries)
+}
+
+test "a declined purchase stays unlearned even if it's genuine" {
+  var card = settled_card()
+  expect card.buy(Purchase { shop: thief, cents: 30_00 }) == :approved
+  expect card.buy(Purchase { shop: jeweler, cents: 69_00 }) == :declined
+
+  // Without the fraud it would have been approved, but a purchase with a ruling isn't listed.
+  expect card.rule(9, :genuine).is_empty() and card.rule(8, :fraud).is_empty()
+  expect card.entries[9].hindsight() == :approved
+  expect card.profile == settled_card().profile
+}
+
+test "each ruling overturns the other, wherever it lies among the checkpoints" {
+  position = each(0, 31, 32, 33, 69)
+  purchases = List.filled_by(70, i => Purchase { shop: u64(i % 15), cents: 40_00 + i })
+  var card = card_of(purchases)
+  for _ in 0..3 {
+    _ = card.rule(position, :fraud)
+    expect card.profile == legacy_profile_of(purchases[..position] + purchases[position + 1..])
+    _ = card.rule(position, :genuine)
+    expect card.profile == legacy_profile_of(purchases)
   }
 }

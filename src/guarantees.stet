@@ -1,18 +1,19 @@
-// SPEC.md's rules about any card, whatever purchases and reports it has had. This file is all
+// SPEC.md's rules about any card, whatever purchases and rulings it has had. This file is all
 // proof, and none of it runs.
 
 import ./card { Card, Entry, is_scored_in_order, replay }
 import ./legacy { Decision }
 import ./profile { Profile, Purchase }
 
-// The profile of a new card that's shown only these purchases, and has never had a report.
-pub spec fn shown_only(
-  purchases: [Purchase],
-  decide: fn(Profile, Purchase) -> Decision,
-) -> Profile {
-  last = purchases.last() else return Profile {}
-  before = shown_only(purchases[..purchases.size - 1], decide)
-  if decide(before, last) == :approved { before.with_purchase(last) } else { before }
+pub data Lesson { purchase: Purchase, is_genuine: Bool }
+
+// The profile of a new card that's shown only these purchases, and has never had a report. It takes
+// the genuine ones on trust, and learns any other if it approves it.
+pub spec fn shown_only(lessons: [Lesson], decide: fn(Profile, Purchase) -> Decision) -> Profile {
+  last = lessons.last() else return Profile {}
+  before = shown_only(lessons[..lessons.size - 1], decide)
+  is_accepted = last.is_genuine or decide(before, last.purchase) == :approved
+  if is_accepted { before.with_purchase(last.purchase) } else { before }
 }
 
 // A proof can't see into C, so these rules are about any function that gives the answers that the C
@@ -23,13 +24,15 @@ pub spec fn is_scored_by(entries: [Entry], decide: fn(Profile, Purchase) -> Deci
   }
 }
 
-// The purchases that weren't fraud, apart from any that were declined and wouldn't be now. Those
-// have to stay out, or a declined purchase would make its shop familiar.
-pub spec fn without_fraud(entries: [Entry]) -> [Purchase] {
+// The purchases that weren't fraud, apart from any that were declined and are genuine or wouldn't
+// be declined now. Those have to stay out, or a declined purchase would make its shop familiar.
+pub spec fn without_fraud(entries: [Entry]) -> [Lesson] {
   last = entries.last() else return []
   before = without_fraud(entries[..entries.size - 1])
-  is_wrongly_declined = last.decision == :declined and last.hindsight() == :approved
-  if last.is_fraud or is_wrongly_declined { before } else { before + [last.purchase] }
+  is_genuine = last.ruling == :genuine
+  is_wrongly_declined = last.decision == :declined and (is_genuine or last.hindsight() == :approved)
+  if last.ruling == :fraud or is_wrongly_declined { return before }
+  before + [Lesson { purchase: last.purchase, is_genuine }]
 }
 
 pub proof fn profile_never_saw_the_fraud(card: Card, decide: fn(Profile, Purchase) -> Decision) {
@@ -42,7 +45,7 @@ pub proof fn profile_never_saw_the_fraud(card: Card, decide: fn(Profile, Purchas
 pub proof fn only_approved_purchases_make_a_shop_familiar(card: Card, shop: u64) {
   require card.profile.is_familiar(shop)
   claim any entry in card.entries {
-    entry.purchase.shop == shop and entry.decision == :approved and not entry.is_fraud
+    entry.purchase.shop == shop and entry.decision == :approved and entry.ruling != :fraud
   }
 
   familiar_shop_was_learned(card.entries, shop)
@@ -57,7 +60,7 @@ pub proof fn declines_and_fraud_earn_a_shop_nothing(card: Card, position: Size) 
   require every earlier in card.entries[..position] {
     earlier.purchase.shop != card.entries[position].purchase.shop
       or earlier.decision == :declined
-      or earlier.is_fraud
+      or earlier.ruling == :fraud
   }
 
   claim card.entries[position].verdict.assessment.score >= 300

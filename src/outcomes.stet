@@ -29,7 +29,7 @@ pub spec fn acts_on_report(id: u64, before: Shadow, now: Shadow, finding: Findin
   every card, pair in before.cards {
     every position, entry in pair.replacement.entries {
       if entry.id == id {
-        if entry.is_fraud {
+        if entry.ruling == :fraud {
           finding is none and identical(now, before)
         } else {
           marks_as_fraud(card, position, before, now)
@@ -49,7 +49,7 @@ spec fn marks_as_fraud(card: u64, position: Int, before: Shadow, now: Shadow) ->
   entries = history(now.cards, card)
   entries.size == earlier.size
     and (every at, entry in entries {
-      is_same_record(entry, earlier[at], is_reported: at == position)
+      is_same_record(entry, earlier[at], new_ruling: if at == position { :fraud } else { none })
     })
     and changes_only(card, before, now)
     and identical(now.cards.get(card)?.legacy, before.cards.get(card)?.legacy)
@@ -67,12 +67,12 @@ pub spec fn records_sale(sale: Sale, before: Shadow, now: Shadow) -> Bool {
     and added.id == sale.id
     and added.purchase == sale.purchase
     and added.decision == added.hindsight()
-    and not added.is_fraud
+    and added.ruling is none
     and changes_only(sale.card, before, now)
 }
 
 pub spec fn has_report(shadow: Shadow, card: u64) -> Bool {
-  any entry in history(shadow.cards, card) { entry.is_fraud }
+  any entry in history(shadow.cards, card) { entry.ruling == :fraud }
 }
 
 // Both systems gave the latest sale the same score and decision, and were left with the same whole

@@ -38,7 +38,7 @@ pub type Pair {
   pub readonly replacement: Card,
   has_report: Bool = false,
 }
-  claim @has_report == any entry in @replacement.entries { entry.is_fraud }
+  claim @has_report == any entry in @replacement.entries { entry.ruling == :fraud }
 
 type Place { card: u64, position: Size }
 
@@ -153,12 +153,12 @@ fn Shadow.report_fraud(edit self, id: u64) -> Rebuild? {
   place = @places.get(id) else fail BadEvent.unknown_purchase(id)
   edit pair = @cards.get(place.card) else panic("every purchase's card is kept")
   entry = pair.replacement.entries[place.position]
-  if entry.is_fraud { return none }
+  if entry.ruling == :fraud { return none }
 
   pair.has_report = true
   @totals.frauds += 1
   Rebuild {
     fraud: Sale { id, card: place.card, purchase: entry.purchase },
-    revisions: pair.replacement.report_fraud(place.position),
+    revisions: pair.replacement.rule(place.position, :fraud),
   }
 }
