@@ -1,4 +1,4 @@
-// Purchases and fraud reports as CSV, one to a row, in the order that they arrived.
+// Purchases and rulings as CSV, one to a row, in the order that they arrived.
 
 import csv
 import ./profile { Cents, Purchase }
@@ -6,9 +6,9 @@ import ./shadow { Event, Sale }
 
 pub type Money = Decimal(2)
 
-type Kind = purchase | fraud
+type Kind = purchase | fraud | genuine
 
-// A fraud report has only the id of its purchase.
+// A ruling has only the id of its purchase.
 data Row { event: Kind, id: u64, card: u64? = none, shop: u64? = none, amount: Money? = none }
 Row is csv.Csv
 
@@ -17,6 +17,7 @@ pub table Mistake     | message: Str {
   incomplete_purchase | "a purchase needs a card, a shop and an amount"
   amount_out_of_range | "an amount must be from 0.01 to 9999999999.99"
   detailed_report     | "a fraud report takes only the id of its purchase"
+  detailed_genuine    | "a genuine row takes only the id of its purchase"
 }
 
 pub data BadRow { line: Size, mistake: Mistake }
@@ -49,8 +50,10 @@ fn event_of(row: Row) -> Event {
       :purchase(Sale { id: row.id, card, purchase: Purchase { shop, cents } })
     }
     (:purchase, _, _, _) => fail Mistake.incomplete_purchase
-    (:fraud, none, none, none) => :fraud(row.id)
+    (:fraud, none, none, none) => :ruling(row.id, :fraud)
     (:fraud, _, _, _) => fail Mistake.detailed_report
+    (:genuine, none, none, none) => :ruling(row.id, :genuine)
+    (:genuine, _, _, _) => fail Mistake.detailed_genuine
   }
 }
 
@@ -73,6 +76,7 @@ fn row_of(event: Event) -> Row {
       shop: purchase.shop,
       amount: Money.units(purchase.cents),
     }
-    :fraud(id) => Row { event: :fraud, id }
+    :ruling(id, :fraud) => Row { event: :fraud, id }
+    :ruling(id, :genuine) => Row { event: :genuine, id }
   }
 }

@@ -7,7 +7,8 @@ fn refusal(rows: Str) -> Text {
 
 test "events are written as CSV" {
   sale = Sale { id: 7, card: 2, purchase: Purchase { shop: 30, cents: 12_50 } }
-  expect encode([:purchase(sale), :fraud(7)]) == header + "purchase,7,2,30,12.50\nfraud,7,,,\n"
+  expect encode([:purchase(sale), :ruling(7, :fraud)])
+    == header + "purchase,7,2,30,12.50\nfraud,7,,,\n"
 }
 
 test "what's written reads back the same" (events: List<Event>) {
@@ -20,7 +21,8 @@ test "a spreadsheet's export is read by its columns' names" {
     + "\r\n"
     + "7,,chargeback,,,fraud"
   sale = Sale { id: 7, card: 2, purchase: Purchase { shop: 30, cents: 12_50 } }
-  expect decode(sample).map(row => (row.line, row.event)) == [(2, :purchase(sale)), (5, :fraud(7))]
+  expect decode(sample).map(row => (row.line, row.event))
+    == [(2, :purchase(sale)), (5, :ruling(7, :fraud))]
 }
 
 test "an amount is checked where it comes in" {
@@ -34,6 +36,8 @@ test "a row must have just the cells that its event needs" {
   expect refusal("fraud,1,,,\npurchase,1,1,,5.00\n")
     == "line 3: a purchase needs a card, a shop and an amount"
   expect refusal("fraud,1,4,,\n") == "line 2: a fraud report takes only the id of its purchase"
+  expect refusal("genuine,1,{each("4,,", ",4,", ",,4")}\n")
+    == "line 2: a genuine row takes only the id of its purchase"
   expect decode(header + "refund,1,1,1,5.00\n") fails csv.RecordError { line: 2, .. }
 }
 

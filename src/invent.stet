@@ -33,7 +33,7 @@ pub fn events(seed: Int, card_count: CardCount, purchase_count: Size) -> List<Ev
 
     purchase = holder.next_purchase(u64(id), edit rng)
     invented.push(:purchase(Sale { id: u64(id), card, purchase }))
-    for fraud in holder.take_due_reports() { invented.push(:fraud(fraud)) }
+    for fraud in holder.take_due_reports() { invented.push(:ruling(fraud, :fraud)) }
   }
 
   invented

@@ -19,7 +19,7 @@ test "only thieves' purchases are reported, and the reports change decisions" {
   var shadow = Shadow()
   for event in events(each(1..=3), 5, 3000) {
     if shadow.apply(event) is some(:rebuilt(rebuild)) {
-      expect rebuild.fraud.purchase.shop >= first_thieves_shop
+      expect rebuild.sale.purchase.shop >= first_thieves_shop
     }
   }
 

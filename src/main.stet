@@ -14,7 +14,7 @@ import ./wording
 type Command =
   | demo(Invention)    // run invented purchases and reports through both
   | invent(Invention)  // print the same invented events as CSV
-  | compare(Compare)   // run a CSV file of purchases and reports through both
+  | compare(Compare)   // run a CSV file of purchases and rulings through both
 
 data Invention {
   seed: Int = 1,                // the same seed gives the same events

@@ -109,6 +109,8 @@ test "bad input is refused with its line" with scenarios {
     expect run_command("compare x") == refused("\"x\": no such file or folder")
     expect run_command("compare", input: header + "fraud,4,,,\n")
       == refused("line 2: there's no earlier purchase #4 to report")
+    expect run_command("compare", input: header + "genuine,4,,,\n")
+      == refused("line 2: there's no earlier purchase #4 to confirm")
     expect run_command("compare", input: header + "purchase,4,1,1,5\npurchase,4,2,1,5\n")
       == refused("line 3: there's already a purchase #4")
     expect run_command("compare", input: header + "purchase,4,1,1,0\n")
@@ -149,5 +151,68 @@ test "a reader that goes away ends the tool with 141" with scenarios {
     process = start_command("compare stolen.csv")
     process.close_output()
     expect process.wait_for_exit(1m) == 141
+  })
+}
+
+// The header and this many rows of the stolen card's file.
+fn stolen_card_up_to(rows: Size) -> Text {
+  stolen_card.utf8_lossy().lines()[..1 + rows].join("\n") + "\n"
+}
+
+fn expect_output(command: Str, input: Str, expected: Str) {
+  with_tool(() => {
+    expect run_command(command, input: input) == CommandResult { stdout: "{expected}\n" }
+  })
+}
+
+test "a purchase that's already genuine outlasts a report" with scenarios {
+  rows = """
+    genuine,7,,,
+    genuine,7,,,
+    purchase,8,1,10,41.00
+    fraud,6,,,
+    purchase,9,1,11,39.00
+    """
+  expected = """
+    genuine  #7 on card 1 (95.00 at shop 666)
+    fraud    #6 on card 1 (55.00 at shop 666)
+    card 1, old: usually 47.64, give or take 11.32, at shops [10, 11, 666]
+    card 1, new: usually 46.88, give or take 10.98, at shops [10, 11, 666]
+    9 purchases, 1 confirmed as fraud, 1 as genuine.
+    Old and new agreed on the 8 made before any report on their card.
+    0 later decisions changed: 0 now declined, 0 now approved.
+    """
+  expect_output("compare --profiles", stolen_card_up_to(7) + rows, expected)
+}
+
+test "a withdrawn report can be made again" with scenarios {
+  rows = """
+    genuine,6,,,
+    fraud,6,,,
+    fraud,6,,,
+    purchase,9,1,666,120.00
+    """
+  expected = """
+    fraud    #6 on card 1 (55.00 at shop 666)
+               without it, #7 (95.00 at shop 666) would have been declined, so it's unlearned too
+    genuine  #6 on card 1 (55.00 at shop 666), so its report is withdrawn
+               with it, #7 (95.00 at shop 666) would have been approved after all, so it's learned again
+    fraud    #6 on card 1 (55.00 at shop 666)
+               without it, #7 (95.00 at shop 666) would have been declined, so it's unlearned too
+    changed  #9 on card 1 (120.00 at shop 666): old approved (score 582), new declined (score 1000)
+    card 1, old: usually 57.77, give or take 18.97, at shops [10, 11, 666]
+    card 1, new: usually 40.17, give or take 2.78, at shops [10, 11]
+    9 purchases, 1 confirmed as fraud.
+    Old and new agreed on the 8 made before any report on their card.
+    1 later decision changed: 1 now declined, 0 now approved.
+    """
+  expect_output("compare --profiles", stolen_card_up_to(9) + rows, expected)
+}
+
+test "a detailed genuine row is refused before anything runs" with scenarios {
+  rows = "purchase,1,1,10,40.00\nfraud,1,,,\ngenuine,1,1,10,40.00\n"
+  with_tool(() => {
+    expect run_command("compare", input: header + rows)
+      == refused("line 4: a genuine row takes only the id of its purchase")
   })
 }

@@ -1,7 +1,7 @@
 // What each event has to do to the two systems, in terms of the cards' histories. `Shadow.apply` is
 // proved to do just this. None of this file runs.
 
-import ./card { Entry, is_same_record, revisions_between }
+import ./card { Entry, Ruling, is_same_record, revisions_between }
 import ./legacy { Assessment, LegacyCard }
 import ./shadow { Comparison, Finding, Pair, Sale, Shadow, Totals }
 
@@ -23,18 +23,27 @@ pub spec fn changes_only(card: u64, before: Shadow, now: Shadow) -> Bool {
   }
 }
 
-// A report acts on the purchase with its id, wherever that is and whatever was decided about it.
-// Only a second report of it is ignored.
-pub spec fn acts_on_report(id: u64, before: Shadow, now: Shadow, finding: Finding?) -> Bool {
+// A ruling acts on the purchase with its id, wherever that is and whatever was decided about it.
+// Only a repeat of its current ruling is ignored.
+pub spec fn acts_on_ruling(
+  id: u64,
+  ruling: Ruling,
+  before: Shadow,
+  now: Shadow,
+  finding: Finding?,
+) -> Bool {
   every card, pair in before.cards {
     every position, entry in pair.replacement.entries {
       if entry.id == id {
-        if entry.ruling == :fraud {
+        if entry.ruling == ruling {
           finding is none and identical(now, before)
         } else {
-          marks_as_fraud(card, position, before, now)
+          records_ruling(card, position, ruling, before, now)
+            and counts_ruling(ruling, entry.ruling, before.totals, now.totals)
             and finding is some(:rebuilt(rebuild))
-            and rebuild.fraud == Sale { id, card, purchase: entry.purchase }
+            and rebuild.sale == Sale { id, card, purchase: entry.purchase }
+            and rebuild.ruling == ruling
+            and rebuild.overturned == entry.ruling
             and rebuild.revisions
               == revisions_between(history(before.cards, card), history(now.cards, card))
         }
@@ -43,18 +52,31 @@ pub spec fn acts_on_report(id: u64, before: Shadow, now: Shadow, finding: Findin
   }
 }
 
-// That one purchase is marked and counted, and the older system isn't told.
-spec fn marks_as_fraud(card: u64, position: Int, before: Shadow, now: Shadow) -> Bool {
+// That one purchase gets the ruling, and the older system isn't told. Only a report ends the need
+// to agree, and nothing brings it back.
+spec fn records_ruling(
+  card: u64,
+  position: Int,
+  ruling: Ruling,
+  before: Shadow,
+  now: Shadow,
+) -> Bool {
   earlier = history(before.cards, card)
   entries = history(now.cards, card)
   entries.size == earlier.size
     and (every at, entry in entries {
-      is_same_record(entry, earlier[at], new_ruling: if at == position { :fraud } else { none })
+      is_same_record(entry, earlier[at], new_ruling: if at == position { ruling } else { none })
     })
     and changes_only(card, before, now)
     and identical(now.cards.get(card)?.legacy, before.cards.get(card)?.legacy)
-    and now.totals.frauds == before.totals.frauds + 1
-    and now.totals == Totals { ..before.totals, frauds: now.totals.frauds }
+    and has_report(now, card) == (has_report(before, card) or ruling == :fraud)
+}
+
+// The new ruling is counted in place of any that it overturns.
+spec fn counts_ruling(ruling: Ruling, overturned: Ruling?, before: Totals, now: Totals) -> Bool {
+  now.frauds == before.frauds + one_if(ruling == :fraud) - one_if(overturned == :fraud)
+    and now.genuine == before.genuine + one_if(ruling == :genuine) - one_if(overturned == :genuine)
+    and now == Totals { ..before, frauds: now.frauds, genuine: now.genuine }
 }
 
 // The sale goes at the end of its own card's history, with the replacement's decision.
@@ -69,10 +91,13 @@ pub spec fn records_sale(sale: Sale, before: Shadow, now: Shadow) -> Bool {
     and added.decision == added.hindsight()
     and added.ruling is none
     and changes_only(sale.card, before, now)
+    and has_report(now, sale.card) == has_report(before, sale.card)
 }
 
+// Whether the card has ever had a report. `records_ruling` and `records_sale` say when that
+// changes.
 pub spec fn has_report(shadow: Shadow, card: u64) -> Bool {
-  any entry in history(shadow.cards, card) { entry.ruling == :fraud }
+  shadow.cards.get(card) is some(pair) and pair.has_report
 }
 
 // Both systems gave the latest sale the same score and decision, and were left with the same whole
@@ -112,6 +137,7 @@ pub spec fn lists_and_counts(
   is_listed_rightly
     and now.totals.purchases == before.totals.purchases + 1
     and now.totals.frauds == before.totals.frauds
+    and now.totals.genuine == before.totals.genuine
     and now.totals.required_to_agree == before.totals.required_to_agree + one_if(had_to_agree)
     and now.totals.newly_declined == before.totals.newly_declined + one_if(is_newly_declined)
     and now.totals.newly_approved == before.totals.newly_approved + one_if(is_newly_approved)

@@ -1,32 +1,33 @@
 // Runs the older C module and its replacement side by side, on the same events.
 
-import ./card { Card, Revision }
+import ./card { Card, Revision, Ruling }
 import ./legacy { Assessment, LegacyCard }
 import ./outcomes {
-  acts_on_report, agrees, disagrees, has_purchase, has_report, history, lists_and_counts,
+  acts_on_ruling, agrees, disagrees, has_purchase, has_report, history, lists_and_counts,
   records_sale,
 }
 import ./profile { Purchase }
 
 pub data Sale { id: u64, card: u64, purchase: Purchase }
-pub type Event = purchase(Sale) | fraud(id: u64)
+pub type Event = purchase(Sale) | ruling(id: u64, ruling: Ruling)
 
 // What each system made of one purchase.
 pub data Comparison { sale: Sale, legacy: Assessment, replacement: Assessment }
 
-// The fraud that was taken out of a card's profile, and the purchases for which hindsight changed.
-pub data Rebuild { fraud: Sale, revisions: List<Revision> }
+// A new ruling on a sale, and the open purchases for which it changed the hindsight.
+pub data Rebuild { sale: Sale, ruling: Ruling, overturned: Ruling?, revisions: List<Revision> }
 
 pub type Finding = changed(Comparison) | rebuilt(Rebuild)
 
-pub type BadEvent = repeated_purchase(id: u64) | unknown_purchase(id: u64)
+pub type BadEvent = repeated_purchase(id: u64) | unknown_purchase(id: u64, ruling: Ruling)
 
 // The two systems differed on a card that has had no report, so one of them has a bug.
 pub type Disagreement = on_score(Comparison) | on_profile(Sale)
 
 pub data Totals {
   purchases: Int = 0,
-  frauds: Int = 0,
+  frauds: Int = 0,  // This and the next count the current rulings.
+  genuine: Int = 0,
   required_to_agree: Int = 0,
   newly_declined: Int = 0,
   newly_approved: Int = 0,
@@ -36,9 +37,9 @@ pub data Totals {
 pub type Pair {
   pub readonly legacy: LegacyCard,
   pub readonly replacement: Card,
-  has_report: Bool = false,
+  pub readonly has_report: Bool = false,  // It stays true if the reports are withdrawn.
 }
-  claim @has_report == any entry in @replacement.entries { entry.ruling == :fraud }
+  claim @has_report or every entry in @replacement.entries { entry.ruling != :fraud }
 
 type Place { card: u64, position: Size }
 
@@ -64,11 +65,14 @@ pub fn Shadow.new() -> Shadow {
 }
 
 pub fn Shadow.apply(edit self, event: Event) -> Finding? {
-  claim if event is :fraud(id) {
+  claim if event is :ruling(id, ruling) {
     if has_purchase(old self, id) {
-      succeeds and acts_on_report(id, old self, self, result)
+      succeeds and acts_on_ruling(id, ruling, old self, self, result)
     } else {
-      fails BadEvent.unknown_purchase(unknown) and unknown == id and identical(self, old self)
+      fails BadEvent.unknown_purchase(unknown, refused)
+        and unknown == id
+        and refused == ruling
+        and identical(self, old self)
     }
   }
 
@@ -113,7 +117,7 @@ pub fn Shadow.apply(edit self, event: Event) -> Finding? {
 
   match event {
     :purchase(sale) => :changed(try @authorize(sale))
-    :fraud(id) => :rebuilt(try @report_fraud(id))
+    :ruling(id, ruling) => :rebuilt(try @rule(id, ruling))
   }
 }
 
@@ -147,18 +151,28 @@ fn Shadow.authorize(edit self, sale: Sale) -> Comparison? {
   comparison
 }
 
-// The older module has no way to use a report, so only the replacement is told. Returns none if the
-// purchase has been reported before.
-fn Shadow.report_fraud(edit self, id: u64) -> Rebuild? {
-  place = @places.get(id) else fail BadEvent.unknown_purchase(id)
+// The older module has no way to use a ruling, so only the replacement is told. Returns none if the
+// purchase has this ruling already.
+fn Shadow.rule(edit self, id: u64, ruling: Ruling) -> Rebuild? {
+  place = @places.get(id) else fail BadEvent.unknown_purchase(id, ruling)
   edit pair = @cards.get(place.card) else panic("every purchase's card is kept")
   entry = pair.replacement.entries[place.position]
-  if entry.ruling == :fraud { return none }
+  if entry.ruling == ruling { return none }
 
-  pair.has_report = true
-  @totals.frauds += 1
+  if ruling == :fraud { pair.has_report = true }
+  if entry.ruling is some(overturned) { @totals.count_ruling(overturned, -1) }
+  @totals.count_ruling(ruling, 1)
   Rebuild {
-    fraud: Sale { id, card: place.card, purchase: entry.purchase },
-    revisions: pair.replacement.rule(place.position, :fraud),
+    sale: Sale { id, card: place.card, purchase: entry.purchase },
+    ruling,
+    overturned: entry.ruling,
+    revisions: pair.replacement.rule(place.position, ruling),
+  }
+}
+
+fn Totals.count_ruling(edit self, ruling: Ruling, change: Int) {
+  match ruling {
+    :fraud => @frauds += change
+    :genuine => @genuine += change
   }
 }

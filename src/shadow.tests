@@ -19,7 +19,7 @@ fn shadow_with_hidden_fraud() -> Shadow {
 
 test "after a report, a thief's return is declined only by the replacement" {
   var shadow = shadow_with_hidden_fraud()
-  expect shadow.apply(:fraud(100)) is some(:rebuilt(rebuild)) and rebuild.fraud.card == 1
+  expect shadow.apply(:ruling(100, :fraud)) is some(:rebuilt(rebuild)) and rebuild.sale.card == 1
   expect shadow.apply(buy(101, 1, 66, 80_00)) is some(:changed(change))
     and change.legacy == Assessment { score: 400, decision: :approved }
     and change.replacement == Assessment { score: 700, decision: :declined }
@@ -35,17 +35,17 @@ test "a different score stops the run if the card has had no report" {
 
 test "a different profile stops the run, even after a report on another card" {
   var shadow = shadow_with_hidden_fraud()
-  _ = shadow.apply(:fraud(100))
+  _ = shadow.apply(:ruling(100, :fraud))
   LegacyCard.profile.answer_next(Profile {})
   expect shadow.apply(buy(101, 2, 1, 40_00)) fails Disagreement.on_profile(_)
 }
 
 test "a repeated report is ignored, and a repeated or unknown purchase is refused" {
   var shadow = shadow_with_hidden_fraud()
-  _ = shadow.apply(:fraud(100))
+  _ = shadow.apply(:ruling(100, :fraud))
   totals = shadow.totals
-  expect shadow.apply(:fraud(100)) is none
-  expect shadow.apply(:fraud(101)) fails BadEvent.unknown_purchase(101)
+  expect shadow.apply(:ruling(100, :fraud)) is none
+  expect shadow.apply(:ruling(101, :fraud)) fails BadEvent.unknown_purchase(101, :fraud)
   expect shadow.apply(buy(100, 2, 1, 40_00)) fails BadEvent.repeated_purchase(100)
   expect shadow.totals == totals
 }
@@ -84,7 +84,7 @@ test "lists just the decisions that differ, with the cards kept apart" (seed: u3
     if replacement.decision == :approved { standing.push(sale) }
     if rng.chance(0.1) {
       fraud = u64(rng.between(0, id))
-      _ = shadow.apply(:fraud(fraud))
+      _ = shadow.apply(:ruling(fraud, :fraud))
       standing.retain(kept => kept.id != fraud)
     }
   }
@@ -96,8 +96,8 @@ test "lists just the decisions that differ, with the cards kept apart" (seed: u3
 
 // What a report lists: each revised purchase's id, its decision and its hindsight.
 fn Shadow.report(edit self, id: u64) -> List<(u64, Decision, Decision)> {
-  some(:rebuilt(rebuild)) = @apply(:fraud(id)) else panic("the report was ignored")
-  expect rebuild.fraud.id == id
+  some(:rebuilt(rebuild)) = @apply(:ruling(id, :fraud)) else panic("the report was ignored")
+  expect rebuild.sale.id == id
   rebuild.revisions.map(revised => (revised.id, revised.decision, revised.hindsight))
 }
 
@@ -137,7 +137,8 @@ test "a report lists the declined purchases that it revises" {
   expect shadow.report(100) == [(102, :declined, :declined)]
 }
 
-// This and the next test show what follows from the open questions in NOTES.md.
+// This and the next test show what follows from two rules in NOTES.md: a decline is final, and a
+// report can put a card back in its warm-up.
 test "hindsight takes the earlier declines as final" {
   later: List<(u64, Cents)> = [(8, 69_00), (66, 72_00)]
   unrobbed = shadow_after(later)
@@ -180,4 +181,22 @@ test "a difference in any part of the profiles stops the run" {
 
   LegacyCard.profile.answer_next(wrong)
   expect shadow.apply(buy(100, 1, 1, 40_00)) fails Disagreement.on_profile(_)
+}
+
+test "a genuine row doesn't end the need to agree" {
+  var shadow = shadow_with_hidden_fraud()
+  expect shadow.apply(:ruling(100, :genuine)) is some(:rebuilt(_))
+  LegacyCard.profile.answer_next(Profile {})
+  expect shadow.apply(buy(101, 1, 1, 40_00)) fails Disagreement.on_profile(_)
+}
+
+test "withdrawing every report doesn't bring back the need to agree" {
+  var shadow = shadow_with_hidden_fraud()
+  _ = shadow.report(100)
+  expect shadow.apply(buy(101, 1, 66, 80_00)) is some(:changed(_))
+  _ = shadow.apply(:ruling(100, :genuine))
+  expect shadow.apply(buy(102, 1, 1, 40_00)) is none
+  expect shadow.cards[1].legacy.profile() != shadow.cards[1].replacement.profile
+  expect shadow.totals
+    == Totals { purchases: 19, genuine: 1, required_to_agree: 17, newly_declined: 1 }
 }

@@ -1,27 +1,43 @@
 // What the command prints, for the people in the fraud unit.
 
-import ./card { Revision }
+import ./card { Revision, Ruling }
 import ./events { Money }
 import ./legacy { Assessment }
 import ./profile { Average, Profile, Purchase, units_per_cent }
-import ./shadow { BadEvent, Comparison, Disagreement, Finding, Sale, Totals }
+import ./shadow { BadEvent, Comparison, Disagreement, Finding, Rebuild, Sale, Totals }
 
 pub fn finding_lines(finding: Finding) -> List<Text> {
   // A finding has a line of its own, and then one for each revision.
   claim match finding {
     :changed(_) => result.size == 1
     :rebuilt(rebuild) => result.size == 1 + rebuild.revisions.size
-      and every at, revision in rebuild.revisions { result[1 + at] == revision_line(revision) }
+      and every at, revision in rebuild.revisions {
+        result[1 + at] == revision_line(revision, rebuild.ruling)
+      }
   }
 
   match finding {
     :changed(comparison) => ["changed  {comparison_text(comparison)}"]
-    :rebuilt(rebuild) =>
-      ["fraud    {sale_text(rebuild.fraud)}"] + rebuild.revisions.map(revision_line)
+    :rebuilt(rebuild) => [ruling_line(rebuild)]
+      + rebuild.revisions.map(revised => revision_line(revised, rebuild.ruling))
   }
 }
 
-fn revision_line(revision: Revision) -> Text {
+fn ruling_line(rebuild: Rebuild) -> Text {
+  sale = sale_text(rebuild.sale)
+  match rebuild.ruling {
+    :fraud => "fraud    {sale}"
+    :genuine if rebuild.overturned == :fraud => "genuine  {sale}, so its report is withdrawn"
+    :genuine => "genuine  {sale}"
+  }
+}
+
+fn revision_line(revision: Revision, cause: Ruling) -> Text {
+  condition = match cause {
+    :fraud => "without it"
+    :genuine => "with it"
+  }
+
   outcome = match (revision.decision, revision.hindsight) {
     (:approved, :declined) => "would have been declined, so it's unlearned too"
     (:approved, :approved) => "would have been approved after all, so it's learned again"
@@ -29,15 +45,16 @@ fn revision_line(revision: Revision) -> Text {
     (:declined, :declined) => "would have been declined after all"
   }
 
-  "           without it, #{revision.id} ({purchase_text(revision.purchase)}) {outcome}"
+  "           {condition}, #{revision.id} ({purchase_text(revision.purchase)}) {outcome}"
 }
 
 pub fn summary_lines(totals: Totals) -> List<Text> {
   changes = totals.newly_declined + totals.newly_approved
   purchases = totals.purchases.with_noun("purchase", "purchases")
   agreed = totals.required_to_agree.with_commas()
+  genuine = if totals.genuine == 0 { "" } else { ", {totals.genuine.with_commas()} as genuine" }
   [
-    "{purchases}, {totals.frauds.with_commas()} confirmed as fraud.",
+    "{purchases}, {totals.frauds.with_commas()} confirmed as fraud{genuine}.",
     "Old and new agreed on the {agreed} made before any report on their card.",
     "{changes.with_noun("later decision", "later decisions")} changed: "
       + "{totals.newly_declined.with_commas()} now declined, "
@@ -54,7 +71,8 @@ pub fn profile_text(profile: Profile) -> Text {
 pub fn bad_event_text(problem: BadEvent) -> Text {
   match problem {
     :repeated_purchase(id) => "there's already a purchase #{id}"
-    :unknown_purchase(id) => "there's no earlier purchase #{id} to report"
+    :unknown_purchase(id, :fraud) => "there's no earlier purchase #{id} to report"
+    :unknown_purchase(id, :genuine) => "there's no earlier purchase #{id} to confirm"
   }
 }
 

@@ -14,6 +14,9 @@ test "a summary's numbers all have commas" {
     "Old and new agreed on the 2,000 made before any report on their card.",
     "4,500 later decisions changed: 3,000 now declined, 1,500 now approved.",
   ]
+
+  expect summary_lines(Totals { ..totals, genuine: 1200 })[0]
+    == "9,000 purchases, 1,000 confirmed as fraud, 1,200 as genuine."
 }
 
 test "each change of hindsight is explained" {
@@ -24,8 +27,10 @@ test "each change of hindsight is explained" {
     (Decision.declined, Decision.declined, "declined after all"),
   )
   revision = Revision { id: 7, purchase: Purchase { shop: 3, cents: 5 }, decision, hindsight }
-  expect revision_line(revision).trim()
+  expect revision_line(revision, :fraud).trim()
     == "without it, #7 (0.05 at shop 3) would have been {ending}"
+  expect revision_line(revision, :genuine).trim()
+    == "with it, #7 (0.05 at shop 3) would have been {ending}"
 }
 
 test "a card that has long spent 40.00 is shown as usually spending 40.00" {
