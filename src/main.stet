@@ -8,6 +8,7 @@ import system
 import ./events
 import ./invent
 import ./shadow { BadEvent, Disagreement, Event, Shadow }
+import ./tally
 import ./wording
 
 // Compares an older card-spending profile with one that can unlearn fraud.
@@ -25,6 +26,7 @@ data Invention {
 data Compare {
   file: cli.File?,  // standard input if it's left out
   profiles: Bool,   // also print each card's final profiles
+  tally: Bool,      // also split the changed decisions by ruling, and list whom to ring
 }
 
 Command is cli.Cli
@@ -92,6 +94,7 @@ fn compare(options: Compare) {
 
   if options.profiles { print_profiles(shadow) }
   print_summary(shadow)
+  if options.tally { print_tally(shadow) }
 }
 
 spec fn as_lines(lines: [Text]) -> [u8] { lines.flat_map(line => "{line}\n".bytes) }
@@ -131,6 +134,10 @@ fn print_profiles(shadow: Shadow) {
 }
 
 fn print_summary(shadow: Shadow) { print_lines(wording.summary_lines(shadow.totals)) }
+
+fn print_tally(shadow: Shadow) {
+  print_lines(wording.tally_lines(tally.of(shadow.standings())))
+}
 
 fn run(command: Command) {
   // The command that was asked for is run with its own options, and its failure is passed on.

@@ -216,3 +216,149 @@ test "a detailed genuine row is refused before anything runs" with scenarios {
       == refused("line 4: a genuine row takes only the id of its purchase")
   })
 }
+
+test "the tally goes by a ruling that comes after the changed decision" with scenarios {
+  rows = """
+    genuine,7,,,
+    fraud,9,,,
+    """
+  expected = """
+    fraud    #6 on card 1 (55.00 at shop 666)
+               without it, #7 (95.00 at shop 666) would have been declined, so it's unlearned too
+    changed  #9 on card 1 (120.00 at shop 666): old approved (score 582), new declined (score 1000)
+    genuine  #7 on card 1 (95.00 at shop 666)
+    fraud    #9 on card 1 (120.00 at shop 666)
+    card 1, old: usually 55.42, give or take 18.95, at shops [10, 11, 666]
+    card 1, new: usually 46.88, give or take 10.98, at shops [10, 11, 666]
+    10 purchases, 2 confirmed as fraud, 1 as genuine.
+    Old and new agreed on the 8 made before any report on their card.
+    1 later decision changed: 1 now declined, 0 now approved.
+    now declined: 1 fraud (120.00), 0 genuine (0.00), 0 open (0.00)
+    now approved: 0 fraud (0.00), 0 genuine (0.00), 0 open (0.00)
+    """
+  expect_output("compare --profiles --tally", stolen_card_up_to(11) + rows, expected)
+}
+
+test "a withdrawn report lists what it revises, and the changed decision stays open"
+    with scenarios {
+  rows = """
+    genuine,6,,,
+    purchase,11,1,10,40.00
+    """
+  expected = """
+    fraud    #6 on card 1 (55.00 at shop 666)
+               without it, #7 (95.00 at shop 666) would have been declined, so it's unlearned too
+    changed  #9 on card 1 (120.00 at shop 666): old approved (score 582), new declined (score 1000)
+    genuine  #6 on card 1 (55.00 at shop 666), so its report is withdrawn
+               with it, #7 (95.00 at shop 666) would have been approved after all, so it's learned again
+               with it, #9 (120.00 at shop 666) would have been approved, but its decline stands
+    card 1, old: usually 53.49, give or take 18.50, at shops [10, 11, 666]
+    card 1, new: usually 46.69, give or take 10.86, at shops [10, 11, 666]
+    11 purchases, 0 confirmed as fraud, 1 as genuine.
+    Old and new agreed on the 8 made before any report on their card.
+    1 later decision changed: 1 now declined, 0 now approved.
+    now declined: 0 fraud (0.00), 0 genuine (0.00), 1 open (120.00)
+    now approved: 0 fraud (0.00), 0 genuine (0.00), 0 open (0.00)
+    open     #9 on card 1 (120.00 at shop 666): now declined
+    """
+  expect_output("compare --profiles --tally", stolen_card_up_to(11) + rows, expected)
+}
+
+test "a genuine purchase that was declined stays unlearned, and a tally of zeros is printed"
+    with scenarios {
+  rows = """
+    purchase,1,1,10,40.00
+    purchase,2,1,10,40.00
+    purchase,3,1,10,40.00
+    purchase,4,1,10,40.00
+    purchase,5,1,10,40.00
+    purchase,6,1,77,90.00
+    genuine,6,,,
+    purchase,7,1,77,75.00
+    fraud,7,,,
+    genuine,7,,,
+    purchase,8,1,77,75.00
+    """
+  expected = """
+    genuine  #6 on card 1 (90.00 at shop 77)
+    fraud    #7 on card 1 (75.00 at shop 77)
+    genuine  #7 on card 1 (75.00 at shop 77), so its report is withdrawn
+    card 1, old: usually 40.00, give or take 0.00, at shops [10]
+    card 1, new: usually 40.00, give or take 0.00, at shops [10]
+    8 purchases, 0 confirmed as fraud, 2 as genuine.
+    Old and new agreed on the 7 made before any report on their card.
+    0 later decisions changed: 0 now declined, 0 now approved.
+    now declined: 0 fraud (0.00), 0 genuine (0.00), 0 open (0.00)
+    now approved: 0 fraud (0.00), 0 genuine (0.00), 0 open (0.00)
+    """
+  expect_output("compare --profiles --tally", header + rows, expected)
+}
+
+test "the tally lists the largest amounts first, across cards, and ties as they arrived"
+    with scenarios {
+  rows = """
+    purchase,1,1,10,40.00
+    purchase,2,1,10,40.00
+    purchase,3,1,10,40.00
+    purchase,4,1,10,40.00
+    purchase,5,1,10,40.00
+    purchase,11,2,10,40.00
+    purchase,12,2,10,40.00
+    purchase,13,2,10,40.00
+    purchase,14,2,10,40.00
+    purchase,6,1,666,55.00
+    purchase,15,2,66,30.00
+    purchase,7,1,666,95.00
+    fraud,6,,,
+    fraud,15,,,
+    purchase,29,1,666,120.00
+    purchase,16,2,12,120.00
+    purchase,8,1,666,110.00
+    purchase,9,1,666,100.00
+    fraud,8,,,
+    genuine,9,,,
+    purchase,31,3,10,40.00
+    purchase,32,3,10,40.00
+    purchase,33,3,10,40.00
+    purchase,34,3,10,40.00
+    purchase,35,3,66,30.00
+    fraud,35,,,
+    purchase,36,3,13,500.00
+    genuine,35,,,
+    """
+  expected = """
+    fraud    #6 on card 1 (55.00 at shop 666)
+               without it, #7 (95.00 at shop 666) would have been declined, so it's unlearned too
+    fraud    #15 on card 2 (30.00 at shop 66)
+    changed  #29 on card 1 (120.00 at shop 666): old approved (score 560), new declined (score 1000)
+    changed  #16 on card 2 (120.00 at shop 12): old declined (score 1000), new approved (score 0)
+    changed  #8 on card 1 (110.00 at shop 666): old approved (score 298), new declined (score 1000)
+    changed  #9 on card 1 (100.00 at shop 666): old approved (score 162), new declined (score 900)
+    fraud    #8 on card 1 (110.00 at shop 666)
+    genuine  #9 on card 1 (100.00 at shop 666)
+    fraud    #35 on card 3 (30.00 at shop 66)
+    changed  #36 on card 3 (500.00 at shop 13): old declined (score 1000), new approved (score 0)
+    genuine  #35 on card 3 (30.00 at shop 66), so its report is withdrawn
+               with it, #36 (500.00 at shop 13) would have been declined, so it's unlearned too
+    22 purchases, 3 confirmed as fraud, 2 as genuine.
+    Old and new agreed on the 17 made before any report on their card.
+    5 later decisions changed: 3 now declined, 2 now approved.
+    now declined: 1 fraud (110.00), 1 genuine (100.00), 1 open (120.00)
+    now approved: 0 fraud (0.00), 0 genuine (0.00), 2 open (620.00)
+    open     #36 on card 3 (500.00 at shop 13): now approved, unlearned
+    open     #29 on card 1 (120.00 at shop 666): now declined
+    open     #16 on card 2 (120.00 at shop 12): now approved
+    open     #7 on card 1 (95.00 at shop 666): unlearned
+    """
+  expect_output("compare --tally", header + rows, expected)
+}
+
+test "a run that stops prints no tally" with scenarios {
+  rows = "purchase,1,1,10,40.00\ngenuine,1,,,\ngenuine,2,,,\npurchase,2,1,10,40.00\n"
+  with_tool(() => {
+    expect run_command("compare --tally", input: header + rows) == CommandResult {
+      ..refused("line 4: there's no earlier purchase #2 to confirm"),
+      stdout: "genuine  #1 on card 1 (40.00 at shop 10)\n",
+    }
+  })
+}

@@ -1,7 +1,7 @@
 // Runs the older C module and its replacement side by side, on the same events.
 
 import ./card { Card, Revision, Ruling }
-import ./legacy { Assessment, LegacyCard }
+import ./legacy { Assessment, Decision, LegacyCard }
 import ./outcomes {
   acts_on_ruling, agrees, disagrees, has_purchase, has_report, history, lists_and_counts,
   records_sale,
@@ -18,6 +18,14 @@ pub data Comparison { sale: Sale, legacy: Assessment, replacement: Assessment }
 pub data Rebuild { sale: Sale, ruling: Ruling, overturned: Ruling?, revisions: List<Revision> }
 
 pub type Finding = changed(Comparison) | rebuilt(Rebuild)
+
+// How a purchase stands, by the rulings so far.
+pub data Standing {
+  sale: Sale,
+  ruling: Ruling?,
+  changed_to: Decision?,  // The replacement's decision, if the older system made the other one.
+  is_unlearned: Bool,     // The replacement approved it, but has since left it out of the profile.
+}
 
 pub type BadEvent = repeated_purchase(id: u64) | unknown_purchase(id: u64, ruling: Ruling)
 
@@ -41,12 +49,12 @@ pub type Pair {
 }
   claim @has_report or every entry in @replacement.entries { entry.ruling != :fraud }
 
-type Place { card: u64, position: Size }
+type Place { card: u64, position: Size, changed_to: Decision? = none }
 
 pub type Shadow {
   pub readonly cards: Map<u64, Pair> = Map(),
   pub readonly totals: Totals = Totals {},
-  places: Map<u64, Place> = Map(),  // By the purchase's id.
+  places: Map<u64, Place> = Map(),  // By the purchase's id, in order of arrival.
 }
   // `places` finds every purchase and nothing else, so no two purchases share an id.
   claim every id, place in @places {
@@ -54,7 +62,7 @@ pub type Shadow {
   }
   claim every card, pair in @cards {
     every position, entry in pair.replacement.entries {
-      @places.get(entry.id) == Place { card, position }
+      @places.get(entry.id) is some(place) and place.card == card and place.position == position
     }
   }
 
@@ -121,6 +129,19 @@ pub fn Shadow.apply(edit self, event: Event) -> Finding? {
   }
 }
 
+// Every purchase, in order of arrival.
+pub fn Shadow.standings(self) -> List<Standing> { @places.map((_, place) => @standing_at(place)) }
+
+fn Shadow.standing_at(self, place: Place) -> Standing {
+  entry = @cards[place.card].replacement.entries[place.position]
+  Standing {
+    sale: Sale { id: entry.id, card: place.card, purchase: entry.purchase },
+    ruling: entry.ruling,
+    changed_to: place.changed_to,
+    is_unlearned: entry.decision == :approved and not entry.is_learned(),
+  }
+}
+
 // Returns the two assessments if their decisions differ.
 fn Shadow.authorize(edit self, sale: Sale) -> Comparison? {
   if @places.has(sale.id) { fail BadEvent.repeated_purchase(sale.id) }
@@ -143,6 +164,7 @@ fn Shadow.authorize(edit self, sale: Sale) -> Comparison? {
   }
 
   if legacy.decision == replacement.decision { return none }
+  @places[sale.id].changed_to = replacement.decision
   match replacement.decision {
     :declined => @totals.newly_declined += 1
     :approved => @totals.newly_approved += 1

@@ -4,7 +4,8 @@ import ./card { Revision, Ruling }
 import ./events { Money }
 import ./legacy { Assessment }
 import ./profile { Average, Profile, Purchase, units_per_cent }
-import ./shadow { BadEvent, Comparison, Disagreement, Finding, Rebuild, Sale, Totals }
+import ./shadow { BadEvent, Comparison, Disagreement, Finding, Rebuild, Sale, Standing, Totals }
+import ./tally { Split, Subtotal, Tally }
 
 pub fn finding_lines(finding: Finding) -> List<Text> {
   // A finding has a line of its own, and then one for each revision.
@@ -60,6 +61,31 @@ pub fn summary_lines(totals: Totals) -> List<Text> {
       + "{totals.newly_declined.with_commas()} now declined, "
       + "{totals.newly_approved.with_commas()} now approved.",
   ]
+}
+
+pub fn tally_lines(tally: Tally) -> List<Text> {
+  [
+    "now declined: {split_text(tally.now_declined)}",
+    "now approved: {split_text(tally.now_approved)}",
+  ] + tally.to_ring.map(open_line)
+}
+
+fn split_text(split: Split) -> Text {
+  "{subtotal_text(split.fraud, "fraud")}, {subtotal_text(split.genuine, "genuine")}, "
+    + subtotal_text(split.open, "open")
+}
+
+// The sum is written as Money would be, though it may not fit in one.
+fn subtotal_text(subtotal: Subtotal, label: Str) -> Text {
+  sum = "{subtotal.cents / 100}.{Int(subtotal.cents % 100).zero_pad(2)}"
+  "{subtotal.count.with_commas()} {label} ({sum})"
+}
+
+fn open_line(standing: Standing) -> Text {
+  var reasons = List<Text>()
+  if standing.changed_to is some(decision) { reasons.push("now {decision.name}") }
+  if standing.is_unlearned { reasons.push("unlearned") }
+  "open     {sale_text(standing.sale)}: {reasons.join(", ")}"
 }
 
 pub fn profile_text(profile: Profile) -> Text {

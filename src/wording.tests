@@ -50,3 +50,13 @@ test "each average that's shown is within half a cent of the profile's" (profile
     expect (cents * 256 - exact).abs() <= 128
   }
 }
+
+test "a tally's counts have commas, and its sums are written as amounts are" (cents: Size) {
+  expect subtotal_text(Subtotal { count: 1200, cents }, "open")
+    == "1,200 open ({Money.units(cents)})"
+}
+
+test "a sum that's too large for an amount is written in full" {
+  cents = i128(999_999_999_999) * 100_000_000 + 7
+  expect subtotal_text(Subtotal { count: 1, cents }, "open") == "1 open (999999999999000000.07)"
+}
