@@ -34,22 +34,29 @@ pub spec fn acts_on_ruling(
 ) -> Bool {
   every card, pair in before.cards {
     every position, entry in pair.replacement.entries {
-      if entry.id == id {
-        if entry.ruling == ruling {
-          finding is none and identical(now, before)
-        } else {
-          records_ruling(card, position, ruling, before, now)
-            and counts_ruling(ruling, entry.ruling, before.totals, now.totals)
-            and finding is some(:rebuilt(rebuild))
-            and rebuild.sale == Sale { id, card, purchase: entry.purchase }
-            and rebuild.ruling == ruling
-            and rebuild.overturned == entry.ruling
-            and rebuild.revisions
-              == revisions_between(history(before.cards, card), history(now.cards, card))
-        }
-      }
+      if entry.id == id { rules_on(card, position, ruling, before, now, finding) }
     }
   }
+}
+
+pub spec fn rules_on(
+  card: u64,
+  position: Int,
+  ruling: Ruling,
+  before: Shadow,
+  now: Shadow,
+  finding: Finding?,
+) -> Bool {
+  entry = history(before.cards, card).get(position) else return false
+  if entry.ruling == ruling { return finding is none and identical(now, before) }
+  records_ruling(card, position, ruling, before, now)
+    and counts_ruling(ruling, entry.ruling, before.totals, now.totals)
+    and finding is some(:rebuilt(rebuild))
+    and rebuild.sale == Sale { id: entry.id, card, purchase: entry.purchase }
+    and rebuild.ruling == ruling
+    and rebuild.overturned == entry.ruling
+    and rebuild.revisions
+      == revisions_between(history(before.cards, card), history(now.cards, card))
 }
 
 // That one purchase gets the ruling, and the older system isn't told. Only a report ends the need

@@ -4,7 +4,7 @@ import ./card { Card, Revision, Ruling }
 import ./legacy { Assessment, Decision, LegacyCard }
 import ./outcomes {
   acts_on_ruling, agrees, disagrees, has_purchase, has_report, history, lists_and_counts,
-  records_sale,
+  records_sale, rules_on,
 }
 import ./profile { Purchase }
 
@@ -125,7 +125,7 @@ pub fn Shadow.apply(edit self, event: Event) -> Finding? {
 
   match event {
     :purchase(sale) => :changed(try @authorize(sale))
-    :ruling(id, ruling) => :rebuilt(try @rule(id, ruling))
+    :ruling(id, ruling) => @rule(id, ruling)
   }
 }
 
@@ -175,7 +175,11 @@ fn Shadow.authorize(edit self, sale: Sale) -> Comparison? {
 
 // The older module has no way to use a ruling, so only the replacement is told. Returns none if the
 // purchase has this ruling already.
-fn Shadow.rule(edit self, id: u64, ruling: Ruling) -> Rebuild? {
+fn Shadow.rule(edit self, id: u64, ruling: Ruling) -> Finding? {
+  claim if (old @places).get(id) is some(place) {
+    succeeds and rules_on(place.card, place.position, ruling, old self, self, result)
+  }
+
   place = @places.get(id) else fail BadEvent.unknown_purchase(id, ruling)
   edit pair = @cards.get(place.card) else panic("every purchase's card is kept")
   entry = pair.replacement.entries[place.position]
@@ -184,12 +188,12 @@ fn Shadow.rule(edit self, id: u64, ruling: Ruling) -> Rebuild? {
   if ruling == :fraud { pair.has_report = true }
   if entry.ruling is some(overturned) { @totals.count_ruling(overturned, -1) }
   @totals.count_ruling(ruling, 1)
-  Rebuild {
+  :rebuilt(Rebuild {
     sale: Sale { id, card: place.card, purchase: entry.purchase },
     ruling,
     overturned: entry.ruling,
     revisions: pair.replacement.rule(place.position, ruling),
-  }
+  })
 }
 
 fn Totals.count_ruling(edit self, ruling: Ruling, change: Int) {
