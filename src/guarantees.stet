@@ -1,4 +1,4 @@
-// SPEC.md's rules about any card, whatever purchases and rulings it has had. This file is all
+// The rules about any card, whatever purchases and rulings it has had. This file is all
 // proof, and none of it runs.
 
 import ./card { Card, Entry, is_scored_in_order, replay }
@@ -42,6 +42,34 @@ pub proof fn profile_never_saw_the_fraud(card: Card, decide: fn(Profile, Purchas
   replay_never_saw_the_fraud(card.entries, decide)
 }
 
+// The purchases that were approved at the time and aren't now ruled fraud. Unlike `without_fraud`,
+// this reads nothing that a rebuild works out.
+pub spec fn approved_and_not_fraud(entries: [Entry]) -> [Lesson] {
+  last = entries.last() else return []
+  before = approved_and_not_fraud(entries[..entries.size - 1])
+  if last.decision == :declined or last.ruling == :fraud { return before }
+  before + [Lesson { purchase: last.purchase, is_genuine: last.ruling == :genuine }]
+}
+
+// So it makes no difference when the rulings came, or what they overturned.
+pub proof fn profile_depends_only_on_current_rulings(
+  card: Card,
+  decide: fn(Profile, Purchase) -> Decision,
+) {
+  require is_scored_by(card.entries, decide)
+  claim card.profile == shown_only(approved_and_not_fraud(card.entries), decide)
+
+  replay_depends_only_on_current_rulings(card.entries, decide)
+}
+
+// A card's profile is the replay of all its entries. This holds whatever the C module answers.
+pub proof fn approved_genuine_purchase_is_learned_in_place(card: Card, position: Size) {
+  require position < card.entries.size
+  require card.entries[position].decision == :approved and card.entries[position].ruling == :genuine
+  claim replay(card.entries[..position + 1])
+    == replay(card.entries[..position]).with_purchase(card.entries[position].purchase)
+}
+
 pub proof fn only_approved_purchases_make_a_shop_familiar(card: Card, shop: u64) {
   require card.profile.is_familiar(shop)
   claim any entry in card.entries {
@@ -75,6 +103,18 @@ proof fn replay_never_saw_the_fraud(entries: [Entry], decide: fn(Profile, Purcha
 
   if not entries.is_empty() {
     replay_never_saw_the_fraud(entries[..entries.size - 1], decide)
+  }
+}
+
+proof fn replay_depends_only_on_current_rulings(
+  entries: [Entry],
+  decide: fn(Profile, Purchase) -> Decision,
+) {
+  require is_scored_in_order(entries) and is_scored_by(entries, decide)
+  claim replay(entries) == shown_only(approved_and_not_fraud(entries), decide)
+
+  if not entries.is_empty() {
+    replay_depends_only_on_current_rulings(entries[..entries.size - 1], decide)
   }
 }
 
