@@ -84,6 +84,9 @@ fn compare(options: Compare) {
 
   claim if succeeds { apply never failed }
 
+  // A tally is printed if it's asked for, unless the run stops.
+  claim (print_tally called) == (succeeds and options.tally)
+
   var shadow = Shadow()
   for numbered in read_events(options.file) {
     apply(edit shadow, numbered.event) catch BadEvent(problem) {
@@ -136,6 +139,8 @@ fn print_profiles(shadow: Shadow) {
 fn print_summary(shadow: Shadow) { print_lines(wording.summary_lines(shadow.totals)) }
 
 fn print_tally(shadow: Shadow) {
+  claim io.printed() == as_lines(wording.tally_lines(tally.of(shadow.standings())))
+
   print_lines(wording.tally_lines(tally.of(shadow.standings())))
 }
 

@@ -3,7 +3,7 @@
 
 import ./card { Entry, Ruling, is_same_record, revisions_between }
 import ./legacy { Assessment, LegacyCard }
-import ./shadow { Comparison, Finding, Pair, Sale, Shadow, Totals }
+import ./shadow { Comparison, Finding, Pair, Place, Sale, Shadow, Standing, Totals }
 
 // A card's purchases so far, in the replacement.
 pub spec fn history(cards: Map<u64, Pair>, card: u64) -> [Entry] {
@@ -75,6 +75,7 @@ spec fn records_ruling(
       is_same_record(entry, earlier[at], new_ruling: if at == position { ruling } else { none })
     })
     and changes_only(card, before, now)
+    and identical(now.places, before.places)
     and identical(now.cards.get(card)?.legacy, before.cards.get(card)?.legacy)
     and has_report(now, card) == (has_report(before, card) or ruling == :fraud)
 }
@@ -99,6 +100,35 @@ pub spec fn records_sale(sale: Sale, before: Shadow, now: Shadow) -> Bool {
     and added.ruling is none
     and changes_only(sale.card, before, now)
     and has_report(now, sale.card) == has_report(before, sale.card)
+}
+
+// The sale goes after all the earlier ones, and is remembered as changed just if it's listed so.
+pub spec fn records_arrival(sale: Sale, before: Shadow, now: Shadow, finding: Finding?) -> Bool {
+  changed_to = if finding is some(:changed(change)) {
+    some(change.replacement.decision)
+  } else {
+    none
+  }
+
+  earlier = before.places.values()
+  places = now.places.values()
+  places.size == earlier.size + 1
+    and earlier.is_prefix_of(places)
+    and places.last() is some(added)
+    and added.card == sale.card
+    and added.position == history(before.cards, sale.card).size
+    and added.changed_to == changed_to
+}
+
+// What the tally is told about the purchase at this place.
+pub spec fn stands_as(standing: Standing, place: Place, shadow: Shadow) -> Bool {
+  entry = history(shadow.cards, place.card).get(place.position) else return false
+  standing.sale == Sale { id: entry.id, card: place.card, purchase: entry.purchase }
+    and standing.ruling == entry.ruling
+    and standing.changed_to == place.changed_to
+    and if entry.ruling is none {
+      standing.is_unlearned == (entry.decision == :approved and entry.hindsight() == :declined)
+    }
 }
 
 // Whether the card has ever had a report. `records_ruling` and `records_sale` say when that

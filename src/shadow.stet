@@ -4,7 +4,7 @@ import ./card { Card, Revision, Ruling }
 import ./legacy { Assessment, Decision, LegacyCard }
 import ./outcomes {
   acts_on_ruling, agrees, disagrees, has_purchase, has_report, history, lists_and_counts,
-  records_sale, rules_on,
+  records_arrival, records_sale, rules_on, stands_as,
 }
 import ./profile { Purchase }
 
@@ -49,12 +49,12 @@ pub type Pair {
 }
   claim @has_report or every entry in @replacement.entries { entry.ruling != :fraud }
 
-type Place { card: u64, position: Size, changed_to: Decision? = none }
+pub data Place { card: u64, position: Size, changed_to: Decision? = none }
 
 pub type Shadow {
   pub readonly cards: Map<u64, Pair> = Map(),
   pub readonly totals: Totals = Totals {},
-  places: Map<u64, Place> = Map(),  // By the purchase's id, in order of arrival.
+  pub readonly places: Map<u64, Place> = Map(),  // By the purchase's id, in order of arrival.
 }
   // `places` finds every purchase and nothing else, so no two purchases share an id.
   claim every id, place in @places {
@@ -65,6 +65,10 @@ pub type Shadow {
       @places.get(entry.id) is some(place) and place.card == card and place.position == position
     }
   }
+
+  // The summary and the tally count the same changed decisions.
+  claim @totals.newly_declined == @places.values().count(place => place.changed_to == :declined)
+  claim @totals.newly_approved == @places.values().count(place => place.changed_to == :approved)
 
 pub fn Shadow.new() -> Shadow {
   claim result.cards.is_empty() and result.totals == Totals {}
@@ -108,6 +112,8 @@ pub fn Shadow.apply(edit self, event: Event) -> Finding? {
       and lists_and_counts(sale, legacy, old self, self, result)
   }
 
+  claim if event is :purchase(sale) and succeeds { records_arrival(sale, old self, self, result) }
+
   // The older system keeps one profile for each card. It's shown each sale once, on the sale's own
   // card, and it's that card's final profile that's compared.
   claim LegacyCard.authorize.calls.size <= 1
@@ -130,7 +136,14 @@ pub fn Shadow.apply(edit self, event: Event) -> Finding? {
 }
 
 // Every purchase, in order of arrival.
-pub fn Shadow.standings(self) -> List<Standing> { @places.map((_, place) => @standing_at(place)) }
+pub fn Shadow.standings(self) -> List<Standing> {
+  claim result.size == @places.size
+  claim every at, place in @places.values() { stands_as(result[at], place, self) }
+  claim result.count(standing => standing.changed_to == :declined) == @totals.newly_declined
+  claim result.count(standing => standing.changed_to == :approved) == @totals.newly_approved
+
+  @places.map((_, place) => @standing_at(place))
+}
 
 fn Shadow.standing_at(self, place: Place) -> Standing {
   entry = @cards[place.card].replacement.entries[place.position]

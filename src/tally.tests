@@ -1,5 +1,5 @@
 import random
-import ./legacy { Legacy, LegacyCard }
+import ./legacy { Decision, Legacy, LegacyCard }
 import ./profile { Profile, Purchase }
 import ./shadow { Sale, Shadow }
 

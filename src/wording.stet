@@ -64,6 +64,9 @@ pub fn summary_lines(totals: Totals) -> List<Text> {
 }
 
 pub fn tally_lines(tally: Tally) -> List<Text> {
+  claim result.size == 2 + tally.to_ring.size
+  claim every at, standing in tally.to_ring { result[2 + at] == open_line(standing) }
+
   [
     "now declined: {split_text(tally.now_declined)}",
     "now approved: {split_text(tally.now_approved)}",
