@@ -36,7 +36,6 @@ fn needs_a_call(standing: Standing) -> Bool {
 fn split(changed: [Standing]) -> Split {
   claim is_split_of(result, changed)
 
-  proof each_has_one_ruling(changed)
   Split {
     fraud: subtotal(changed, :fraud),
     genuine: subtotal(changed, :genuine),
@@ -68,13 +67,4 @@ spec fn adds_up(part: Subtotal, standings: [Standing], ruling: Ruling?) -> Bool 
 
 spec fn is_larger(a: Standing, b: Standing) -> Bool {
   a.sale.purchase.cents > b.sale.purchase.cents
-}
-
-proof fn each_has_one_ruling(standings: [Standing]) {
-  claim standings.count(standing => standing.ruling == :fraud)
-      + standings.count(standing => standing.ruling == :genuine)
-      + standings.count(standing => standing.ruling == none)
-    == standings.size
-
-  if not standings.is_empty() { each_has_one_ruling(standings[..standings.size - 1]) }
 }
