@@ -13,3 +13,22 @@ echo fraud,1,,, >> late.csv
 "$PROGRAM" compare late.csv > out
 grep -q '^fraud    #1 ' out
 grep -q '^Old and new agreed on the 100,000 ' out
+
+# It can be withdrawn as late, which leaves the two systems with the same profile again.
+echo genuine,1,,, >> late.csv
+"$PROGRAM" compare late.csv --profiles > out
+grep -q '^genuine  #1 .*, so its report is withdrawn$' out
+test "$(sed -n 's/^card 1, old: //p' out)" = "$(sed -n 's/^card 1, new: //p' out)"
+
+# The report puts the card back in its warm-up, so only the new system approves the largest amount.
+# The 200,000 changed decisions all tie, and their ids count down.
+{
+  echo event,id,card,shop,amount
+  seq 1 5 | sed 's/.*/purchase,&,1,1,40.00/'
+  echo fraud,5,,,
+  seq 200005 -1 6 | sed 's/.*/purchase,&,1,2,9999999999.99/'
+} > ties.csv
+"$PROGRAM" compare ties.csv --tally > out
+grep -qxF 'now approved: 0 fraud (0.00), 0 genuine (0.00), 200,000 open (1999999999998000.00)' out
+sed -n 's/^open  *#\([0-9]*\) .*: now approved$/\1/p' out > listed
+seq 200005 -1 6 | cmp - listed
