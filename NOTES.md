@@ -37,8 +37,8 @@ A purchase's *ruling* is its latest `fraud` or `genuine` row. A purchase with no
 - A `changed` line is for a different decision. A different score alone isn't listed.
 - The summary counts the current rulings, and mentions genuine ones only if there are any. It and the
   tally count the `changed` lines, and not the past purchases that are listed under a ruling.
-- The tally goes by the rulings and the hindsight at the end of the input. Its sums are exact, however
-  large. It lists the largest amount first, across all cards, and ties in order of arrival.
+- The tally goes by the rulings and the hindsight at the end of the input. Its sums are exact,
+  however large. It lists the largest amount first, across all cards, and ties in order of arrival.
 - Averages are shown to the nearest cent.
 - Averages and shops fade with each learned purchase, and not with time. A thirteenth shop pushes
   out the weakest.
