@@ -1,10 +1,13 @@
 # Notes
 
 ## Open questions
-None.
+- Should a ruling that comes after a reissue, on a purchase made on the closed number, reach the
+  successor? The ticket doesn't say. For now it does, since the successor would otherwise keep the
+  fraud that it inherited, against rule 1. So rule 6 counts a card and its successors as one card.
 
 ## Rules that must always hold
 A purchase's *ruling* is its latest `fraud` or `genuine` row. A purchase with no ruling is *open*.
+A reissue gives a card a new number, and a *card* here is the same one under all of its numbers.
 
 1. A card's new profile depends only on its purchases, the decisions made at the time and the
    current rulings, however late or often those changed. A purchase now ruled fraud leaves no trace,
@@ -20,6 +23,8 @@ A purchase's *ruling* is its latest `fraud` or `genuine` row. A purchase with no
    place, whatever a rebuild would score it.
 8. The tally counts each changed decision exactly once, and lists every open purchase that is changed
    or unlearned, and no other.
+9. A successor starts, in each system, with exactly the profile of the card that was closed.
+10. A closed number is never used again, for a purchase or for another card.
 
 ## Other rules
 - A decline is final, even if only the fraud caused it. Later purchases are scored without the
@@ -34,6 +39,10 @@ A purchase's *ruling* is its latest `fraud` or `genuine` row. A purchase with no
 - Below a ruling come the open purchases whose hindsight it changed, and never one that has a ruling.
 - Any report ends the need to agree on its card for good, even if it's withdrawn or its purchase was
   never learned. A `genuine` row doesn't end it.
+- A purchase on a closed number can still be ruled on. The rebuild goes on through its successors'
+  purchases, and a report ends the need to agree on them too, whether it came before or after.
+- A number is in use from its first purchase, even one that's later ruled fraud, so a card can't be
+  reissued before that, or as itself.
 - A `changed` line is for a different decision. A different score alone isn't listed.
 - The summary counts the current rulings, and mentions genuine ones only if there are any. It and the
   tally count the `changed` lines, and not the past purchases that are listed under a ruling.
@@ -44,6 +53,7 @@ A purchase's *ruling* is its latest `fraud` or `genuine` row. A purchase with no
   out the weakest.
 - An amount is from 0.01 to 9999999999.99, so refunds and zero-amount checks are refused.
 - Columns may be in any order, and others are ignored. Ids are numbers, so 007 and 7 are the same.
-- A malformed row is refused before anything runs. A repeated purchase id, or a ruling with no
-  earlier purchase, stops the run at that line. A run that stops prints no summary and no tally.
+- A malformed row is refused before anything runs. A repeated purchase id, a ruling with no earlier
+  purchase, a purchase on a closed number, or a reissue of a number that isn't in use or as one that
+  ever was, stops the run at that line. A run that stops prints no summary and no tally.
 - Nothing is saved between runs.
