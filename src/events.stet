@@ -1,14 +1,15 @@
-// Purchases and rulings as CSV, one to a row, in the order that they arrived.
+// Purchases, rulings and reissues as CSV, one to a row, in the order that they arrived.
 
 import csv
 import ./profile { Cents, Purchase }
-import ./shadow { Event, Sale }
+import ./shadow { Event, Reissue, Sale }
 
 pub type Money = Decimal(2)
 
-type Kind = purchase | fraud | genuine
+type Kind = purchase | fraud | genuine | reissue
 
-// A ruling has only the id of its purchase.
+// A ruling has only the id of its purchase. A reissue has the closed number in `id`, and its
+// successor in `card`.
 data Row { event: Kind, id: u64, card: u64? = none, shop: u64? = none, amount: Money? = none }
 Row is csv.Csv
 
@@ -18,6 +19,7 @@ pub table Mistake     | message: Str {
   amount_out_of_range | "an amount must be from 0.01 to 9999999999.99"
   detailed_report     | "a fraud report takes only the id of its purchase"
   detailed_genuine    | "a genuine row takes only the id of its purchase"
+  malformed_reissue   | "a reissue takes just the closed number and its successor"
 }
 
 pub data BadRow { line: Size, mistake: Mistake }
@@ -54,6 +56,8 @@ fn event_of(row: Row) -> Event {
     (:fraud, _, _, _) => fail Mistake.detailed_report
     (:genuine, none, none, none) => :ruling(row.id, :genuine)
     (:genuine, _, _, _) => fail Mistake.detailed_genuine
+    (:reissue, some(successor), none, none) => :reissue(Reissue { closed: row.id, successor })
+    (:reissue, _, _, _) => fail Mistake.malformed_reissue
   }
 }
 
@@ -78,5 +82,6 @@ fn row_of(event: Event) -> Row {
     }
     :ruling(id, :fraud) => Row { event: :fraud, id }
     :ruling(id, :genuine) => Row { event: :genuine, id }
+    :reissue(Reissue { closed, successor }) => Row { event: :reissue, id: closed, card: successor }
   }
 }

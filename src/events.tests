@@ -41,6 +41,14 @@ test "a row must have just the cells that its event needs" {
   expect decode(header + "refund,1,1,1,5.00\n") fails csv.RecordError { line: 2, .. }
 }
 
+test "a reissue has both numbers, and nothing else" {
+  expect decode(header + "reissue,1,2,,\n")[0].event
+    == Event.reissue(Reissue { closed: 1, successor: 2 })
+  expect refusal("reissue,1,{each(",,", "2,4,", "2,,4")}\n")
+    == "line 2: a reissue takes just the closed number and its successor"
+  expect decode(header + "reissue,,2,,\n") fails csv.RecordError { line: 2, .. }
+}
+
 test "damaged input never panics" (position: u16, new_byte: u8?) {
   var input = copy (header + "purchase,7,2,30,12.50\nfraud,7,,,\n").bytes
   at = Int(position) % input.size

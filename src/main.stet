@@ -15,7 +15,7 @@ import ./wording
 type Command =
   | demo(Invention)    // run invented purchases and reports through both
   | invent(Invention)  // print the same invented events as CSV
-  | compare(Compare)   // run a CSV file of purchases and rulings through both
+  | compare(Compare)   // run a CSV file of purchases, rulings and reissues through both
 
 data Invention {
   seed: Int = 1,                // the same seed gives the same events
@@ -129,10 +129,10 @@ fn print_lines(lines: [Text]) {
 }
 
 fn print_profiles(shadow: Shadow) {
-  for card in shadow.cards.keys().sorted() {
-    pair = shadow.cards[card]
-    Console.print("card {card}, old: {wording.profile_text(pair.legacy.profile())}")
-    Console.print("card {card}, new: {wording.profile_text(pair.replacement.profile)}")
+  for (number, first) in shadow.cards.map((first, pair) => (pair.number, first)).sorted() {
+    pair = shadow.cards[first]
+    Console.print("card {number}, old: {wording.profile_text(pair.legacy.profile())}")
+    Console.print("card {number}, new: {wording.profile_text(pair.replacement.profile)}")
   }
 }
 

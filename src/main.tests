@@ -362,3 +362,123 @@ test "a run that stops prints no tally" with scenarios {
     }
   })
 }
+
+test "a successor isn't back in its warm-up" with scenarios {
+  rows = """
+    reissue,1,2,,
+    purchase,6,2,666,5000.00
+    purchase,7,2,10,41.00
+    """
+  expected = """
+    reissue  card 1 as card 2
+    card 2, old: usually 40.17, give or take 2.78, at shops [10, 11]
+    card 2, new: usually 40.17, give or take 2.78, at shops [10, 11]
+    7 purchases, 0 confirmed as fraud.
+    Old and new agreed on the 7 made before any report on their card.
+    0 later decisions changed: 0 now declined, 0 now approved.
+    """
+  expect_output("compare --profiles", stolen_card_up_to(5) + rows, expected)
+}
+
+test "a successor takes over each system's own profile, and the report" with scenarios {
+  rows = """
+    reissue,1,2,,
+    purchase,11,2,666,130.00
+    purchase,12,2,10,44.00
+    """
+  expected = """
+    fraud    #6 on card 1 (55.00 at shop 666)
+               without it, #7 (95.00 at shop 666) would have been declined, so it's unlearned too
+    changed  #9 on card 1 (120.00 at shop 666): old approved (score 582), new declined (score 1000)
+    reissue  card 1 as card 2
+    changed  #11 on card 2 (130.00 at shop 666): old approved (score 393), new declined (score 1000)
+    card 2, old: usually 62.15, give or take 25.26, at shops [10, 11, 666]
+    card 2, new: usually 40.50, give or take 2.73, at shops [10, 11]
+    12 purchases, 1 confirmed as fraud.
+    Old and new agreed on the 8 made before any report on their card.
+    2 later decisions changed: 2 now declined, 0 now approved.
+    now declined: 0 fraud (0.00), 0 genuine (0.00), 2 open (250.00)
+    now approved: 0 fraud (0.00), 0 genuine (0.00), 0 open (0.00)
+    open     #11 on card 2 (130.00 at shop 666): now declined
+    open     #9 on card 1 (120.00 at shop 666): now declined
+    open     #7 on card 1 (95.00 at shop 666): unlearned
+    """
+  expect_output("compare --profiles --tally", stolen_card_up_to(11) + rows, expected)
+}
+
+test "a warm-up goes on through several reissues, and only the numbers in use are shown"
+    with scenarios {
+  rows = """
+    purchase,1,7,10,40.00
+    purchase,2,7,10,40.00
+    purchase,3,5,20,12.50
+    reissue,7,3,,
+    purchase,4,3,10,40.00
+    purchase,5,3,10,40.00
+    reissue,3,8,,
+    reissue,8,1,,
+    purchase,6,1,11,90.00
+    purchase,7,1,12,900.00
+    reissue,5,9,,
+    """
+  expected = """
+    reissue  card 7 as card 3
+    reissue  card 3 as card 8
+    reissue  card 8 as card 1
+    reissue  card 5 as card 9
+    card 1, old: usually 50.00, give or take 10.00, at shops [10, 11]
+    card 1, new: usually 50.00, give or take 10.00, at shops [10, 11]
+    card 9, old: usually 12.50, give or take 0.00, at shops [20]
+    card 9, new: usually 12.50, give or take 0.00, at shops [20]
+    7 purchases, 0 confirmed as fraud.
+    Old and new agreed on the 7 made before any report on their card.
+    0 later decisions changed: 0 now declined, 0 now approved.
+    """
+  expect_output("compare --profiles", header + rows, expected)
+}
+
+test "a report on a successor leaves the profile that it took over" with scenarios {
+  rows = """
+    reissue,1,2,,
+    purchase,6,2,666,55.00
+    purchase,7,2,666,95.00
+    purchase,8,2,10,41.00
+    fraud,6,,,
+    purchase,9,2,666,120.00
+    """
+  expected = """
+    reissue  card 1 as card 2
+    fraud    #6 on card 2 (55.00 at shop 666)
+               without it, #7 (95.00 at shop 666) would have been declined, so it's unlearned too
+    changed  #9 on card 2 (120.00 at shop 666): old approved (score 582), new declined (score 1000)
+    card 2, old: usually 57.77, give or take 18.97, at shops [10, 11, 666]
+    card 2, new: usually 40.17, give or take 2.78, at shops [10, 11]
+    9 purchases, 1 confirmed as fraud.
+    Old and new agreed on the 8 made before any report on their card.
+    1 later decision changed: 1 now declined, 0 now approved.
+    """
+  expect_output("compare --profiles", stolen_card_up_to(5) + rows, expected)
+}
+
+const reissued_once = header + "purchase,1,1,10,40.00\nreissue,1,2,,\n"
+
+test "a number that can't be used stops the run at its line" with scenarios {
+  (row, message) = each(
+    ("purchase,2,1,10,40.00", "card 1 is closed, so it can't make a purchase"),
+    ("reissue,1,3,,", "card 1 isn't in use, so it can't be reissued"),
+    ("reissue,4,3,,", "card 4 isn't in use, so it can't be reissued"),
+    ("reissue,2,1,,", "card 1 has already been used, so it can't be a successor"),
+    ("reissue,2,2,,", "card 2 has already been used, so it can't be a successor"),
+  )
+  with_tool(() => {
+    expect run_command("compare --profiles", input: "{reissued_once}{row}\n")
+      == CommandResult { ..refused("line 4: {message}"), stdout: "reissue  card 1 as card 2\n" }
+  })
+}
+
+test "a malformed reissue is refused before anything runs" with scenarios {
+  with_tool(() => {
+    expect run_command("compare --profiles", input: reissued_once + "reissue,2,3,10,\n")
+      == refused("line 4: a reissue takes just the closed number and its successor")
+  })
+}

@@ -8,8 +8,11 @@ import ./outcomes {
 }
 import ./profile { Purchase }
 
+// `card` is the number that the purchase was made on.
 pub data Sale { id: u64, card: u64, purchase: Purchase }
-pub type Event = purchase(Sale) | ruling(id: u64, ruling: Ruling)
+
+pub data Reissue { closed: u64, successor: u64 }
+pub type Event = purchase(Sale) | ruling(id: u64, ruling: Ruling) | reissue(Reissue)
 
 // What each system made of one purchase.
 pub data Comparison { sale: Sale, legacy: Assessment, replacement: Assessment }
@@ -17,7 +20,7 @@ pub data Comparison { sale: Sale, legacy: Assessment, replacement: Assessment }
 // A new ruling on a sale, and the open purchases for which it changed the hindsight.
 pub data Rebuild { sale: Sale, ruling: Ruling, overturned: Ruling?, revisions: List<Revision> }
 
-pub type Finding = changed(Comparison) | rebuilt(Rebuild)
+pub type Finding = changed(Comparison) | rebuilt(Rebuild) | reissued(Reissue)
 
 // How a purchase stands, by the rulings so far.
 pub data Standing {
@@ -27,7 +30,12 @@ pub data Standing {
   is_unlearned: Bool,     // The replacement approved it, but has since left it out of the profile.
 }
 
-pub type BadEvent = repeated_purchase(id: u64) | unknown_purchase(id: u64, ruling: Ruling)
+pub type BadEvent =
+  | repeated_purchase(id: u64)
+  | unknown_purchase(id: u64, ruling: Ruling)
+  | purchase_on_closed(number: u64)
+  | reissue_of_unused(number: u64)
+  | reissue_as_used(number: u64)
 
 // The two systems differed on a card that has had no report, so one of them has a bug.
 pub type Disagreement = on_score(Comparison) | on_profile(Sale)
@@ -41,18 +49,21 @@ pub data Totals {
   newly_approved: Int = 0,
 }
 
-// One card, in both systems.
+// One card, in both systems. A reissue changes only its number, so a late ruling still reaches it.
 pub type Pair {
+  pub readonly number: u64,  // The one that's in use. Any others that it has had are closed.
   pub readonly legacy: LegacyCard,
   pub readonly replacement: Card,
   pub readonly has_report: Bool = false,  // It stays true if the reports are withdrawn.
 }
   claim @has_report or every entry in @replacement.entries { entry.ruling != :fraud }
 
+// The number that a purchase was made on, and its position among all of that card's purchases.
 pub data Place { card: u64, position: Size, changed_to: Decision? = none }
 
 pub type Shadow {
-  pub readonly cards: Map<u64, Pair> = Map(),
+  pub readonly cards: Map<u64, Pair> = Map(),         // By the card's first number.
+  pub readonly first_numbers: Map<u64, u64> = Map(),  // By each successor, even a closed one.
   pub readonly totals: Totals = Totals {},
   pub readonly places: Map<u64, Place> = Map(),  // By the purchase's id, in order of arrival.
 }
@@ -132,6 +143,7 @@ pub fn Shadow.apply(edit self, event: Event) -> Finding? {
   match event {
     :purchase(sale) => :changed(try @authorize(sale))
     :ruling(id, ruling) => @rule(id, ruling)
+    :reissue(reissue) => @reissue(reissue)
   }
 }
 
@@ -145,8 +157,11 @@ pub fn Shadow.standings(self) -> List<Standing> {
   @places.map((_, place) => @standing_at(place))
 }
 
+// Where `cards` has the card with this number, or will have it if the number is new.
+fn Shadow.first_number(self, number: u64) -> u64 { @first_numbers.get(number) else number }
+
 fn Shadow.standing_at(self, place: Place) -> Standing {
-  entry = @cards[place.card].replacement.entries[place.position]
+  entry = @cards[@first_number(place.card)].replacement.entries[place.position]
   Standing {
     sale: Sale { id: entry.id, card: place.card, purchase: entry.purchase },
     ruling: entry.ruling,
@@ -159,10 +174,13 @@ fn Shadow.standing_at(self, place: Place) -> Standing {
 fn Shadow.authorize(edit self, sale: Sale) -> Comparison? {
   if @places.has(sale.id) { fail BadEvent.repeated_purchase(sale.id) }
 
-  edit pair = @cards.get_or_insert_by(sale.card, () => Pair {
+  edit pair = @cards.get_or_insert_by(@first_number(sale.card), () => Pair {
+    number: sale.card,
     legacy: LegacyCard.open(),
     replacement: Card(),
   })
+
+  if pair.number != sale.card { fail BadEvent.purchase_on_closed(sale.card) }
 
   @places[sale.id] = Place { card: sale.card, position: pair.replacement.entries.size }
   legacy = pair.legacy.authorize(sale.purchase)
@@ -194,7 +212,7 @@ fn Shadow.rule(edit self, id: u64, ruling: Ruling) -> Finding? {
   }
 
   place = @places.get(id) else fail BadEvent.unknown_purchase(id, ruling)
-  edit pair = @cards.get(place.card) else panic("every purchase's card is kept")
+  edit pair = @cards.get(@first_number(place.card)) else panic("every purchase's card is kept")
   entry = pair.replacement.entries[place.position]
   if entry.ruling == ruling { return none }
 
@@ -207,6 +225,17 @@ fn Shadow.rule(edit self, id: u64, ruling: Ruling) -> Finding? {
     overturned: entry.ruling,
     revisions: pair.replacement.rule(place.position, ruling),
   })
+}
+
+fn Shadow.reissue(edit self, reissue: Reissue) -> Finding {
+  Reissue { closed, successor } = reissue
+  first = @first_number(closed)
+  if @cards.get(first)?.number != closed { fail BadEvent.reissue_of_unused(closed) }
+  if @cards.has(@first_number(successor)) { fail BadEvent.reissue_as_used(successor) }
+
+  @cards[first].number = successor
+  @first_numbers[successor] = first
+  :reissued(reissue)
 }
 
 fn Totals.count_ruling(edit self, ruling: Ruling, change: Int) {
