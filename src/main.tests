@@ -482,3 +482,46 @@ test "a malformed reissue is refused before anything runs" with scenarios {
       == refused("line 4: a reissue takes just the closed number and its successor")
   })
 }
+
+test "a late ruling on a closed number reaches its successors, and names the number it was made on"
+    with scenarios {
+  rows = """
+    reissue,1,2,,
+    purchase,7,2,666,95.00
+    reissue,2,3,,
+    purchase,8,3,10,41.00
+    fraud,6,,,
+    purchase,9,3,666,120.00
+    reissue,3,4,,
+    genuine,9,,,
+    """
+  expected = """
+    reissue  card 1 as card 2
+    reissue  card 2 as card 3
+    fraud    #6 on card 1 (55.00 at shop 666)
+               without it, #7 (95.00 at shop 666) would have been declined, so it's unlearned too
+    changed  #9 on card 3 (120.00 at shop 666): old approved (score 582), new declined (score 1000)
+    reissue  card 3 as card 4
+    genuine  #9 on card 3 (120.00 at shop 666)
+    card 4, old: usually 57.77, give or take 18.97, at shops [10, 11, 666]
+    card 4, new: usually 40.17, give or take 2.78, at shops [10, 11]
+    9 purchases, 1 confirmed as fraud, 1 as genuine.
+    Old and new agreed on the 8 made before any report on their card.
+    1 later decision changed: 1 now declined, 0 now approved.
+    now declined: 0 fraud (0.00), 1 genuine (120.00), 0 open (0.00)
+    now approved: 0 fraud (0.00), 0 genuine (0.00), 0 open (0.00)
+    open     #7 on card 2 (95.00 at shop 666): unlearned
+    """
+  expect_output("compare --profiles --tally", stolen_card_up_to(6) + rows, expected)
+}
+
+test "a successor's profiles are listed in the order of its own number" with scenarios {
+  rows = "purchase,1,1,5,8.00\npurchase,2,9,6,3.00\nreissue,1,10,,\n"
+  with_tool(() => {
+    shown = run_command("compare --profiles", input: header + rows).stdout
+    expect shown.lines().filter(line => line.contains(", new: ")) == [
+      "card 9, new: usually 3.00, give or take 0.00, at shops [6]",
+      "card 10, new: usually 8.00, give or take 0.00, at shops [5]",
+    ]
+  })
+}

@@ -200,3 +200,44 @@ test "withdrawing every report doesn't bring back the need to agree" {
   expect shadow.totals
     == Totals { purchases: 19, genuine: 1, required_to_agree: 17, newly_declined: 1 }
 }
+
+test "a successor has to agree if its card has had no report" {
+  var shadow = shadow_with_hidden_fraud()
+  _ = shadow.report(100)
+  _ = shadow.apply(:reissue(Reissue { closed: 2, successor: 3 }))
+  LegacyCard.profile.answer_next(Profile {})
+  expect shadow.apply(buy(101, 3, 1, 40_00)) fails Disagreement.on_profile(Sale { card: 3, .. })
+}
+
+// There are few numbers, so that every kind of clash comes up.
+test "just the rows that misuse a number are refused" (seed: u32) {
+  set_time_limit(120s)
+  var rng = random.new(seed), shadow = Shadow(), in_use = Set<u64>(), ever_used = Set<u64>()
+  for id in 0..30 {
+    number = u64(rng.below(10))
+    if rng.chance(0.3) {
+      purchase = buy(u64(id), number, 1, 40_00)
+      if ever_used.has(number) and not in_use.has(number) {
+        expect shadow.apply(purchase) fails BadEvent.purchase_on_closed(named) and named == number
+        continue
+      }
+
+      expect shadow.apply(purchase) is none
+      in_use.add(number)
+    } else {
+      reissue = Reissue { closed: number, successor: u64(rng.below(10)) }
+      if not in_use.has(number) {
+        expect shadow.apply(:reissue(reissue)) fails BadEvent.reissue_of_unused(_)
+      } else if ever_used.has(reissue.successor) {
+        expect shadow.apply(:reissue(reissue)) fails BadEvent.reissue_as_used(_)
+      } else {
+        expect shadow.apply(:reissue(reissue)) == Finding.reissued(reissue)
+        in_use.swap_remove(number)
+        in_use.add(reissue.successor)
+      }
+    }
+
+    ever_used.add_all(in_use)
+    expect shadow.cards.map((_, pair) => pair.number).sorted() == in_use.keys().sorted()
+  }
+}

@@ -1,18 +1,26 @@
 import random
 import ./legacy { Decision, Legacy, LegacyCard }
 import ./profile { Profile, Purchase }
-import ./shadow { Sale, Shadow }
+import ./shadow { Reissue, Sale, Shadow }
 
-// A slow model of rulings and the tally. It keeps only these facts, in order of arrival, and works
-// out the rest from the start each time.
-data Fact { sale: Sale, by_old: Decision, by_new: Decision, ruling: Ruling? = none }
+// A slow model of rulings, reissues and the tally. It keeps only these facts, in order of arrival,
+// and works out the rest from the start each time.
+data Fact {
+  sale: Sale,
+  card: u64,  // The number that has taken this purchase over, or else the one it was made on.
+  by_old: Decision,
+  by_new: Decision,
+  had_to_agree: Bool,
+  ruling: Ruling? = none,
+  was_reported: Bool = false,
+}
 
 // A card's profile, and the hindsight on each of its open purchases, by id.
 data Model { profile: Profile = Profile {}, hindsight: Map<u64, Decision> = Map() }
 
 fn model_of(card: u64, facts: [Fact]) -> Model {
   var model = Model {}
-  for fact in facts.filter(fact => fact.sale.card == card and fact.ruling != :fraud) {
+  for fact in facts.filter(fact => fact.card == card and fact.ruling != :fraud) {
     if fact.ruling is none {
       hindsight = Legacy.score(model.profile, fact.sale.purchase).decision
       model.hindsight[fact.sale.id] = hindsight
@@ -27,25 +35,47 @@ fn model_of(card: u64, facts: [Fact]) -> Model {
   model
 }
 
-fn buy_in_both(edit shadow: Shadow, edit facts: List<Fact>, sale: Sale) {
+fn legacy_of(card: u64, facts: [Fact]) -> LegacyCard {
   var legacy = LegacyCard.open()
-  for fact in facts.filter(fact => fact.sale.card == sale.card) {
-    _ = legacy.authorize(fact.sale.purchase)
+  for fact in facts.filter(fact => fact.card == card) { _ = legacy.authorize(fact.sale.purchase) }
+  legacy
+}
+
+// The old and the new profile of the card that has this number now.
+fn profiles_of(card: u64, shadow: Shadow) -> (Profile, Profile) {
+  for _, pair in shadow.cards {
+    if pair.number == card { return (pair.legacy.profile(), pair.replacement.profile) }
   }
 
+  panic("the number isn't in use")
+}
+
+fn buy_in_both(edit shadow: Shadow, edit facts: List<Fact>, sale: Sale) {
+  var legacy = legacy_of(sale.card, facts)
   by_old = legacy.authorize(sale.purchase).decision
   by_new = Legacy.score(model_of(sale.card, facts).profile, sale.purchase).decision
   expect (shadow.apply(:purchase(sale)) is some(:changed(_))) == (by_old != by_new)
-  facts.push(Fact { sale, by_old, by_new })
+  had_to_agree = not facts.any(fact => fact.card == sale.card and fact.was_reported)
+  facts.push(Fact { sale, card: sale.card, by_old, by_new, had_to_agree })
+}
+
+fn reissue_in_both(edit shadow: Shadow, edit facts: List<Fact>, reissue: Reissue) {
+  expected = (legacy_of(reissue.closed, facts).profile(), model_of(reissue.closed, facts).profile)
+  expect shadow.apply(:reissue(reissue)) is some(:reissued(_))
+  expect profiles_of(reissue.successor, shadow) == expected
+  for edit fact in facts {
+    if fact.card == reissue.closed { fact.card = reissue.successor }
+  }
 }
 
 fn rule_in_both(edit shadow: Shadow, edit facts: List<Fact>, at: Size, ruling: Ruling) {
   was = facts[at]
-  before = model_of(was.sale.card, facts)
+  before = model_of(was.card, facts)
   facts[at].ruling = ruling
-  now = model_of(was.sale.card, facts)
+  if ruling == :fraud { facts[at].was_reported = true }
+  now = model_of(was.card, facts)
   finding = shadow.apply(:ruling(was.sale.id, ruling))
-  expect shadow.cards[was.sale.card].replacement.profile == now.profile
+  expect profiles_of(was.card, shadow).1 == now.profile
   if was.ruling == ruling {
     expect finding is none
   } else {
@@ -54,17 +84,18 @@ fn rule_in_both(edit shadow: Shadow, edit facts: List<Fact>, at: Size, ruling: R
     })
 
     expect finding is some(:rebuilt(rebuild))
+      and rebuild.sale == was.sale
       and rebuild.overturned == was.ruling
       and rebuild.revisions.map(revision => (revision.id, revision.hindsight)) == revised
   }
 }
 
-fn model_tally(facts: [Fact], amounts: [Int]) -> Tally {
-  models = [model_of(0, facts), model_of(1, facts)]
+fn model_tally(facts: [Fact], cards: [u64], amounts: [Int]) -> Tally {
+  models = Map.of(cards, card => (card, model_of(card, facts)))
   var to_ring = List<Standing>()
   for cents in reverse amounts {
     for fact in facts.filter(fact => fact.sale.purchase.cents == cents and fact.ruling is none) {
-      hindsight = models[Int(fact.sale.card)].hindsight[fact.sale.id]
+      hindsight = models[fact.card].hindsight[fact.sale.id]
       is_unlearned = fact.by_new == :approved and hindsight == :declined
       changed_to = if fact.by_old != fact.by_new { some(fact.by_new) } else { none }
       if changed_to is none and not is_unlearned { continue }
@@ -90,24 +121,35 @@ fn model_split(facts: [Fact], by_new: Decision) -> Split {
   Split { fraud: parts[0], genuine: parts[1], open: parts[2] }
 }
 
-test "any mix of purchases and rulings agrees with the model" (seed: u32) {
+test "any mix of purchases, rulings and reissues agrees with the model" (seed: u32) {
   set_time_limit(120s)
   amounts = [20_00, 30_00, 40_00, 50_00, 70_00, 90_00, 120_00]  // Few, so that there are ties.
   var rng = random.new(seed), shadow = Shadow(), facts = List<Fact>()
+  var cards: [u64; 2] = [0, 1]  // Their numbers now.
   for arrival in 0..80 {
     cents = amounts[rng.below(rng.between(3, amounts.size))]
     purchase = Purchase { shop: u64(rng.below(9)), cents }
 
-    // The ids aren't in order of arrival, and card 0 is busy enough to pass a checkpoint.
-    sale = Sale { id: u64(arrival * 37 % 101), card: u64(rng.below(3) / 2), purchase }
+    // The ids aren't in order of arrival, and the first card is busy enough to pass a checkpoint.
+    sale = Sale { id: u64(arrival * 37 % 101), card: cards[rng.below(3) / 2], purchase }
     buy_in_both(edit shadow, edit facts, sale)
     while rng.chance(0.3) {
       ruling = if rng.chance(0.6) { Ruling.fraud } else { :genuine }
       rule_in_both(edit shadow, edit facts, rng.below(facts.size), ruling)
     }
+
+    if rng.chance(0.05) {
+      edit card = cards[rng.below(2)]
+      if facts.any(fact => fact.card == card) {
+        successor = u64(1000 - arrival)
+        reissue_in_both(edit shadow, edit facts, Reissue { closed: card, successor })
+        card = successor
+      }
+    }
   }
 
+  expect shadow.totals.required_to_agree == facts.count(fact => fact.had_to_agree)
   expect shadow.totals.frauds == facts.count(fact => fact.ruling == :fraud)
   expect shadow.totals.genuine == facts.count(fact => fact.ruling == :genuine)
-  expect of(shadow.standings()) == model_tally(facts, amounts)
+  expect of(shadow.standings()) == model_tally(facts, cards, amounts)
 }
