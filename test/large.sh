@@ -32,3 +32,15 @@ test "$(sed -n 's/^card 1, old: //p' out)" = "$(sed -n 's/^card 1, new: //p' out
 grep -qxF 'now approved: 0 fraud (0.00), 0 genuine (0.00), 200,000 open (1999999999998000.00)' out
 sed -n 's/^open  *#\([0-9]*\) .*: now approved$/\1/p' out > listed
 seq 200005 -1 6 | cmp - listed
+
+# The same 100,000 purchases and late report, with a reissue after each purchase. The last number
+# ends with the profiles and the summary of the card that was never reissued.
+sed '$d' late.csv > kept.csv
+awk -F, -v OFS=, '
+  $1 == "purchase" { $3 = $2; print; print "reissue", $2, $2 + 1, "", ""; next }
+  { print }
+' kept.csv > reissued.csv
+"$PROGRAM" compare kept.csv --profiles > expected
+"$PROGRAM" compare reissued.csv --profiles > out
+test "$(grep -c '^reissue ' out)" = 100000
+grep -v '^reissue ' out | sed 's/^card 100001,/card 1,/' | cmp - expected
