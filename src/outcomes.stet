@@ -5,6 +5,21 @@ import ./card { Entry, Ruling, is_same_record, revisions_between }
 import ./legacy { Assessment, LegacyCard }
 import ./shadow { Comparison, Finding, Pair, Place, Sale, Shadow, Standing, Totals }
 
+// A card is named here by its first number, whichever of its numbers an event gives.
+pub spec fn card_of(shadow: Shadow, number: u64) -> u64 { first_of(shadow.first_numbers, number) }
+
+pub spec fn first_of(first_numbers: Map<u64, u64>, number: u64) -> u64 {
+  if first_numbers.get(number) is some(first) { first } else { number }
+}
+
+pub spec fn is_in_use(shadow: Shadow, number: u64) -> Bool {
+  shadow.cards.get(card_of(shadow, number)) is some(pair) and pair.number == number
+}
+
+pub spec fn is_closed(shadow: Shadow, number: u64) -> Bool {
+  shadow.cards.get(card_of(shadow, number)) is some(pair) and pair.number != number
+}
+
 // A card's purchases so far, in the replacement.
 pub spec fn history(cards: Map<u64, Pair>, card: u64) -> [Entry] {
   if cards.get(card) is some(pair) { pair.replacement.entries } else { [] }
@@ -23,8 +38,8 @@ pub spec fn changes_only(card: u64, before: Shadow, now: Shadow) -> Bool {
   }
 }
 
-// A ruling acts on the purchase with its id, wherever that is and whatever was decided about it.
-// Only a repeat of its current ruling is ignored.
+// A ruling acts on the purchase with its id, wherever that is and whatever was decided about it,
+// even if its number has been closed. Only a repeat of its current ruling is ignored.
 pub spec fn acts_on_ruling(
   id: u64,
   ruling: Ruling,
@@ -52,7 +67,8 @@ pub spec fn rules_on(
   records_ruling(card, position, ruling, before, now)
     and counts_ruling(ruling, entry.ruling, before.totals, now.totals)
     and finding is some(:rebuilt(rebuild))
-    and rebuild.sale == Sale { id: entry.id, card, purchase: entry.purchase }
+    and before.places.get(entry.id) is some(place)
+    and rebuild.sale == Sale { id: entry.id, card: place.card, purchase: entry.purchase }
     and rebuild.ruling == ruling
     and rebuild.overturned == entry.ruling
     and rebuild.revisions
@@ -76,6 +92,8 @@ spec fn records_ruling(
     })
     and changes_only(card, before, now)
     and identical(now.places, before.places)
+    and identical(now.first_numbers, before.first_numbers)
+    and now.cards.get(card)?.number == before.cards.get(card)?.number
     and identical(now.cards.get(card)?.legacy, before.cards.get(card)?.legacy)
     and has_report(now, card) == (has_report(before, card) or ruling == :fraud)
 }
@@ -89,8 +107,9 @@ spec fn counts_ruling(ruling: Ruling, overturned: Ruling?, before: Totals, now: 
 
 // The sale goes at the end of its own card's history, with the replacement's decision.
 pub spec fn records_sale(sale: Sale, before: Shadow, now: Shadow) -> Bool {
-  earlier = history(before.cards, sale.card)
-  entries = history(now.cards, sale.card)
+  card = card_of(before, sale.card)
+  earlier = history(before.cards, card)
+  entries = history(now.cards, card)
   entries.size == earlier.size + 1
     and earlier.is_prefix_of(entries)
     and entries.last() is some(added)
@@ -98,8 +117,10 @@ pub spec fn records_sale(sale: Sale, before: Shadow, now: Shadow) -> Bool {
     and added.purchase == sale.purchase
     and added.decision == added.hindsight()
     and added.ruling is none
-    and changes_only(sale.card, before, now)
-    and has_report(now, sale.card) == has_report(before, sale.card)
+    and changes_only(card, before, now)
+    and has_report(now, card) == has_report(before, card)
+    and identical(now.first_numbers, before.first_numbers)
+    and is_in_use(now, sale.card)
 }
 
 // The sale goes after all the earlier ones, and is remembered as changed just if it's listed so.
@@ -116,13 +137,13 @@ pub spec fn records_arrival(sale: Sale, before: Shadow, now: Shadow, finding: Fi
     and earlier.is_prefix_of(places)
     and places.last() is some(added)
     and added.card == sale.card
-    and added.position == history(before.cards, sale.card).size
+    and added.position == history(before.cards, card_of(before, sale.card)).size
     and added.changed_to == changed_to
 }
 
 // What the tally is told about the purchase at this place.
 pub spec fn stands_as(standing: Standing, place: Place, shadow: Shadow) -> Bool {
-  entry = history(shadow.cards, place.card).get(place.position) else return false
+  entry = history(shadow.cards, card_of(shadow, place.card)).get(place.position) else return false
   standing.sale == Sale { id: entry.id, card: place.card, purchase: entry.purchase }
     and standing.ruling == entry.ruling
     and standing.changed_to == place.changed_to
@@ -161,7 +182,7 @@ pub spec fn lists_and_counts(
   now: Shadow,
   finding: Finding?,
 ) -> Bool {
-  replacement = latest_assessment(sale.card, now) else return false
+  replacement = latest_assessment(card_of(before, sale.card), now) else return false
   is_newly_declined = legacy.decision == :approved and replacement.decision == :declined
   is_newly_approved = legacy.decision == :declined and replacement.decision == :approved
   is_listed_rightly = if is_newly_declined or is_newly_approved {
@@ -170,7 +191,7 @@ pub spec fn lists_and_counts(
     finding is none
   }
 
-  had_to_agree = not has_report(before, sale.card)
+  had_to_agree = not has_report(before, card_of(before, sale.card))
   is_listed_rightly
     and now.totals.purchases == before.totals.purchases + 1
     and now.totals.frauds == before.totals.frauds

@@ -3,8 +3,8 @@
 import ./card { Card, Revision, Ruling }
 import ./legacy { Assessment, Decision, LegacyCard }
 import ./outcomes {
-  acts_on_ruling, agrees, disagrees, has_purchase, has_report, history, lists_and_counts,
-  records_arrival, records_sale, rules_on, stands_as,
+  acts_on_ruling, agrees, card_of, disagrees, first_of, has_purchase, has_report, history,
+  is_closed, lists_and_counts, records_arrival, records_sale, rules_on, stands_as,
 }
 import ./profile { Purchase }
 
@@ -67,13 +67,21 @@ pub type Shadow {
   pub readonly totals: Totals = Totals {},
   pub readonly places: Map<u64, Place> = Map(),  // By the purchase's id, in order of arrival.
 }
+  // A successor belongs to a card that exists, and is no card's first number. Each card is found by
+  // the number that it has in use, so no two cards share one.
+  claim every successor, first in @first_numbers { @cards.has(first) and not @cards.has(successor) }
+  claim every first, pair in @cards { first_of(@first_numbers, pair.number) == first }
+
   // `places` finds every purchase and nothing else, so no two purchases share an id.
   claim every id, place in @places {
-    history(@cards, place.card).get(place.position) is some(entry) and entry.id == id
+    history(@cards, first_of(@first_numbers, place.card)).get(place.position) is some(entry)
+      and entry.id == id
   }
   claim every card, pair in @cards {
     every position, entry in pair.replacement.entries {
-      @places.get(entry.id) is some(place) and place.card == card and place.position == position
+      @places.get(entry.id) is some(place)
+        and first_of(@first_numbers, place.card) == card
+        and place.position == position
     }
   }
 
@@ -104,6 +112,10 @@ pub fn Shadow.apply(edit self, event: Event) -> Finding? {
       fails BadEvent.repeated_purchase(repeated)
         and repeated == sale.id
         and identical(self, old self)
+    } else if is_closed(old self, sale.card) {
+      fails BadEvent.purchase_on_closed(closed)
+        and closed == sale.card
+        and identical(self, old self)
     } else {
       records_sale(sale, old self, self) and not fails BadEvent(_)
     }
@@ -111,11 +123,12 @@ pub fn Shadow.apply(edit self, event: Event) -> Finding? {
 
   // Until a card has a report, a sale stops the run just if the two systems differ.
   claim if event is :purchase(sale) and succeeds {
-    has_report(old self, sale.card) or agrees(sale.card, self)
+    has_report(old self, card_of(old self, sale.card)) or agrees(card_of(old self, sale.card), self)
   }
 
   claim if event is :purchase(sale) and fails Disagreement(_) {
-    not has_report(old self, sale.card) and disagrees(sale.card, self)
+    card = card_of(old self, sale.card)
+    not has_report(old self, card) and disagrees(card, self)
   }
 
   claim if event is :purchase(sale) and succeeds {
@@ -128,16 +141,21 @@ pub fn Shadow.apply(edit self, event: Event) -> Finding? {
   // The older system keeps one profile for each card. It's shown each sale once, on the sale's own
   // card, and it's that card's final profile that's compared.
   claim LegacyCard.authorize.calls.size <= 1
-  claim before LegacyCard.open() { event is :purchase(sale) and not (old @cards).has(sale.card) }
+  claim before LegacyCard.open() {
+    event is :purchase(sale) and not (old @cards).has(card_of(old self, sale.card))
+  }
+
   claim before LegacyCard.authorize(handle, purchase) {
     event is :purchase(sale)
       and purchase == sale.purchase
-      and if (old @cards).get(sale.card) is some(pair) { identical(handle, pair.legacy) }
+      and if (old @cards).get(card_of(old self, sale.card)) is some(pair) {
+        identical(handle, pair.legacy)
+      }
   }
 
   claim before LegacyCard.profile(_) { LegacyCard.authorize called }
   claim every LegacyCard.profile(handle) returned _ {
-    event is :purchase(sale) and identical(handle, @cards[sale.card].legacy)
+    event is :purchase(sale) and identical(handle, @cards[card_of(old self, sale.card)].legacy)
   }
 
   match event {
@@ -208,7 +226,8 @@ fn Shadow.authorize(edit self, sale: Sale) -> Comparison? {
 // purchase has this ruling already.
 fn Shadow.rule(edit self, id: u64, ruling: Ruling) -> Finding? {
   claim if (old @places).get(id) is some(place) {
-    succeeds and rules_on(place.card, place.position, ruling, old self, self, result)
+    card = card_of(old self, place.card)
+    succeeds and rules_on(card, place.position, ruling, old self, self, result)
   }
 
   place = @places.get(id) else fail BadEvent.unknown_purchase(id, ruling)
