@@ -3,7 +3,7 @@
 
 import ./card { Entry, Ruling, is_same_record, revisions_between }
 import ./legacy { Assessment, LegacyCard }
-import ./shadow { Comparison, Finding, Pair, Place, Sale, Shadow, Standing, Totals }
+import ./shadow { Comparison, Finding, Pair, Place, Reissue, Sale, Shadow, Standing, Totals }
 
 // A card is named here by its first number, whichever of its numbers an event gives.
 pub spec fn card_of(shadow: Shadow, number: u64) -> u64 { first_of(shadow.first_numbers, number) }
@@ -141,6 +141,26 @@ pub spec fn records_arrival(sale: Sale, before: Shadow, now: Shadow, finding: Fi
     and added.changed_to == changed_to
 }
 
+// The successor has the closed card's profile in each system, its history and its need to agree. No
+// other number, card, purchase or total changes.
+pub spec fn records_reissue(reissue: Reissue, before: Shadow, now: Shadow) -> Bool {
+  card = card_of(before, reissue.closed)
+  closed = before.cards.get(card) else return false
+  successor = now.cards.get(card_of(now, reissue.successor)) else return false
+  identical(successor.legacy, closed.legacy)
+    and identical(successor.replacement, closed.replacement)
+    and successor.has_report == closed.has_report
+    and is_in_use(now, reissue.successor)
+    and is_closed(now, reissue.closed)
+    and (every number: u64 {
+      card_of(now, number)
+        == if number == reissue.successor { card } else { card_of(before, number) }
+    })
+    and changes_only(card, before, now)
+    and identical(now.places, before.places)
+    and now.totals == before.totals
+}
+
 // What the tally is told about the purchase at this place.
 pub spec fn stands_as(standing: Standing, place: Place, shadow: Shadow) -> Bool {
   entry = history(shadow.cards, card_of(shadow, place.card)).get(place.position) else return false
@@ -152,8 +172,8 @@ pub spec fn stands_as(standing: Standing, place: Place, shadow: Shadow) -> Bool 
     }
 }
 
-// Whether the card has ever had a report. `records_ruling` and `records_sale` say when that
-// changes.
+// Whether the card has ever had a report. `records_ruling`, `records_sale` and `records_reissue`
+// say when that changes.
 pub spec fn has_report(shadow: Shadow, card: u64) -> Bool {
   shadow.cards.get(card) is some(pair) and pair.has_report
 }

@@ -4,7 +4,8 @@ import ./card { Card, Revision, Ruling }
 import ./legacy { Assessment, Decision, LegacyCard }
 import ./outcomes {
   acts_on_ruling, agrees, card_of, disagrees, first_of, has_purchase, has_report, history,
-  is_closed, lists_and_counts, records_arrival, records_sale, rules_on, stands_as,
+  is_closed, is_in_use, lists_and_counts, records_arrival, records_reissue, records_sale, rules_on,
+  stands_as,
 }
 import ./profile { Purchase }
 
@@ -89,6 +90,15 @@ pub type Shadow {
   claim @totals.newly_declined == @places.values().count(place => place.changed_to == :declined)
   claim @totals.newly_approved == @places.values().count(place => place.changed_to == :approved)
 
+  // A closed number stays closed, and never passes to another card.
+  claim every method {
+    every number: u64 {
+      if is_closed(old self, number) {
+        is_closed(self, number) and card_of(self, number) == card_of(old self, number)
+      }
+    }
+  }
+
 pub fn Shadow.new() -> Shadow {
   claim result.cards.is_empty() and result.totals == Totals {}
 
@@ -120,6 +130,28 @@ pub fn Shadow.apply(edit self, event: Event) -> Finding? {
       records_sale(sale, old self, self) and not fails BadEvent(_)
     }
   }
+
+  claim if event is :reissue(reissue) {
+    if not is_in_use(old self, reissue.closed) {
+      fails BadEvent.reissue_of_unused(unused)
+        and unused == reissue.closed
+        and identical(self, old self)
+    } else if is_in_use(old self, reissue.successor) or is_closed(old self, reissue.successor) {
+      fails BadEvent.reissue_as_used(used)
+        and used == reissue.successor
+        and identical(self, old self)
+    } else {
+      succeeds and result == Finding.reissued(reissue) and records_reissue(reissue, old self, self)
+    }
+  }
+
+  // Whoever still holds a closed number can't spend on it, and no purchase that has been made is
+  // ever moved to another cardholder's card.
+  claim if event is :purchase(sale) and is_closed(old self, sale.card) {
+    fails and LegacyCard.authorize never called and identical(self, old self)
+  }
+
+  claim every _, place in old @places { card_of(self, place.card) == card_of(old self, place.card) }
 
   // Until a card has a report, a sale stops the run just if the two systems differ.
   claim if event is :purchase(sale) and succeeds {
