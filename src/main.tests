@@ -525,3 +525,64 @@ test "a successor's profiles are listed in the order of its own number" with sce
     ]
   })
 }
+
+const five_usual = header + List.filled_by(5, n => "purchase,{n + 1},1,10,40.00\n").join("")
+
+test "an attempt on a closed number is turned away, and the run goes on" with scenarios {
+  rows = """
+    reissue,1,2,,
+    purchase,6,1,666,50.00
+    purchase,7,2,666,75.00
+    purchase,8,3,20,30.00
+    """
+  expected = """
+    reissue  card 1 as card 2
+    closed   #6 on card 1 (50.00 at shop 666)
+    card 2, old: usually 40.00, give or take 0.00, at shops [10]
+    card 2, new: usually 40.00, give or take 0.00, at shops [10]
+    card 3, old: usually 30.00, give or take 0.00, at shops [20]
+    card 3, new: usually 30.00, give or take 0.00, at shops [20]
+    7 purchases, 0 confirmed as fraud.
+    Old and new agreed on the 7 made before any report on their card.
+    0 later decisions changed: 0 now declined, 0 now approved.
+    now declined: 0 fraud (0.00), 0 genuine (0.00), 0 open (0.00)
+    now approved: 0 fraud (0.00), 0 genuine (0.00), 0 open (0.00)
+    """
+  expect_output("compare --profiles --tally", "{five_usual}{rows}\n", expected)
+}
+
+test "a ruling on an attempt that was turned away does nothing" with scenarios {
+  rows = """
+    reissue,1,2,,
+    reissue,2,3,,
+    purchase,6,2,666,50.00
+    purchase,7,1,10,40.00
+    fraud,6,,,
+    genuine,7,,,
+    genuine,6,,,
+    purchase,8,3,10,44.00
+    """
+  expected = """
+    reissue  card 1 as card 2
+    reissue  card 2 as card 3
+    closed   #6 on card 2 (50.00 at shop 666)
+    closed   #7 on card 1 (40.00 at shop 10)
+    card 3, old: usually 40.67, give or take 0.67, at shops [10]
+    card 3, new: usually 40.67, give or take 0.67, at shops [10]
+    6 purchases, 0 confirmed as fraud.
+    Old and new agreed on the 6 made before any report on their card.
+    0 later decisions changed: 0 now declined, 0 now approved.
+    """
+  expect_output("compare --profiles", "{five_usual}{rows}\n", expected)
+}
+
+test "an attempt can't share its id with a purchase or another attempt" with scenarios {
+  (id, number) = each((1, 1), (2, 1), (2, 2))
+  rows = "purchase,2,1,666,50.00\npurchase,{id},{number},10,40.00\n"
+  with_tool(() => {
+    expect run_command("compare", input: reissued_once + rows) == CommandResult {
+      ..refused("line 5: there's already a purchase #{id}"),
+      stdout: "reissue  card 1 as card 2\nclosed   #2 on card 1 (50.00 at shop 666)\n",
+    }
+  })
+}
