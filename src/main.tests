@@ -1,4 +1,5 @@
 // These tests run the real main on a simulated machine.
+import random
 import server/scenarios { CommandResult, run_command, start_command }
 import ./legacy { Assessment, Legacy, LegacyCard }
 import ./profile { Profile }
@@ -584,5 +585,50 @@ test "an attempt can't share its id with a purchase or another attempt" with sce
       ..refused("line 5: there's already a purchase #{id}"),
       stdout: "reissue  card 1 as card 2\nclosed   #2 on card 1 (50.00 at shop 666)\n",
     }
+  })
+}
+
+fn any_ruling(edit rng: random.Rng) -> Str {
+  if rng.chance(0.6) { "fraud" } else { "genuine" }
+}
+
+test "attempts on closed numbers, ruled on or not, add their own lines and change no other" (
+  seed: u32,
+) with scenarios {
+  set_time_limit(120s)
+  var rng = random.new(seed), numbers = [1, 2], closed = List<Int>(), attempts = List<Int>()
+  var clean = header + "purchase,1,1,1,40.00\npurchase,2,2,1,40.00\n"
+  var tried = copy clean, turned_away = ""
+  for id in 3..50 {
+    edit number = numbers[rng.below(2)]
+    var rows = "purchase,{id},{number},{rng.below(5)},{rng.between(1, 10) * rng.between(5, 12)}\n"
+    if rng.chance(0.2) { rows.add("{any_ruling(edit rng)},{rng.between(1, id)},,,\n") }
+    if rng.chance(0.1) {
+      rows.add("reissue,{number},{id},,\n")
+      closed.push(number)
+      number = id
+    }
+
+    clean.add(rows)
+    tried.add(rows)
+    if rng.chance(0.4) and rng.choice(closed) is some(old_number) {
+      shop = rng.below(5)
+      tried.add("purchase,{100 + id},{old_number},{shop},40.00\n")
+      attempts.push(100 + id)
+      turned_away.add("closed   #{100 + id} on card {old_number} (40.00 at shop {shop})\n")
+    }
+
+    if rng.chance(0.3) and rng.choice(attempts) is some(attempt) {
+      tried.add("{any_ruling(edit rng)},{attempt},,,\n")
+    }
+  }
+
+  with_tool(() => {
+    expected = run_command("compare --profiles --tally", input: clean)
+    shown = run_command("compare --profiles --tally", input: tried)
+    expect shown.exit_code == 0 and shown.stderr == ""
+    expect shown.stdout.lines().filter(line => line.starts_with("closed ")) == turned_away.lines()
+    expect shown.stdout.lines().filter(line => not line.starts_with("closed "))
+      == expected.stdout.lines()
   })
 }

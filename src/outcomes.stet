@@ -38,6 +38,14 @@ pub spec fn changes_only(card: u64, before: Shadow, now: Shadow) -> Bool {
   }
 }
 
+// Every card, number, purchase and total is exactly as it was, in both systems.
+pub spec fn leaves_no_trace(before: Shadow, now: Shadow) -> Bool {
+  identical(now.cards, before.cards)
+    and identical(now.first_numbers, before.first_numbers)
+    and identical(now.places, before.places)
+    and now.totals == before.totals
+}
+
 // A ruling acts on the purchase with its id, wherever that is and whatever was decided about it,
 // even if its number has been closed. Only a repeat of its current ruling is ignored.
 pub spec fn acts_on_ruling(

@@ -1,10 +1,10 @@
 // Runs the older C module and its replacement side by side, on the same events.
 
 import ./card { Card, Revision, Ruling }
-import ./legacy { Assessment, Decision, LegacyCard }
+import ./legacy { Assessment, Decision, Legacy, LegacyCard }
 import ./outcomes {
   acts_on_ruling, agrees, card_of, disagrees, first_of, has_purchase, has_report, history,
-  is_closed, is_in_use, lists_and_counts, records_arrival, records_reissue, records_sale, rules_on,
+  is_closed, is_in_use, leaves_no_trace, lists_and_counts, records_arrival, records_reissue, records_sale, rules_on,
   stands_as,
 }
 import ./profile { Purchase }
@@ -145,12 +145,15 @@ pub fn Shadow.apply(edit self, event: Event) -> Finding? {
     }
   }
 
-  // Whoever still holds a closed number can't spend on it, and no purchase that has been made is
-  // ever moved to another cardholder's card.
+  // Whoever still holds a closed number can't spend on it, sway a profile or stop the run.
   claim if event is :purchase(sale) and is_closed(old self, sale.card) {
-    fails and LegacyCard.authorize never called and identical(self, old self)
+    (succeeds or fails BadEvent.repeated_purchase(_))
+      and LegacyCard.authorize never called
+      and Legacy.score never called
+      and leaves_no_trace(old self, self)
   }
 
+  // No purchase that has been made is ever moved to another cardholder's card.
   claim every _, place in old @places { card_of(self, place.card) == card_of(old self, place.card) }
 
   // Until a card has a report, a sale stops the run just if the two systems differ.
