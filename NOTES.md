@@ -25,6 +25,8 @@ A reissue gives a card a new number, and a *card* here is the same one under all
    or unlearned, and no other.
 9. A successor starts, in each system, with exactly the profile of the card that was closed.
 10. A closed number is never used again, for a purchase or for another card.
+11. An attempt on a closed number, ruled on or not, changes no profile, decision or total, and never
+    reopens the number.
 
 ## Other rules
 - A decline is final, even if only the fraud caused it. Later purchases are scored without the
@@ -39,8 +41,9 @@ A reissue gives a card a new number, and a *card* here is the same one under all
 - Below a ruling come the open purchases whose hindsight it changed, and never one that has a ruling.
 - Any report ends the need to agree on its card for good, even if it's withdrawn or its purchase was
   never learned. A `genuine` row doesn't end it.
-- A purchase on a closed number can still be ruled on. The rebuild goes on through its successors'
-  purchases, and a report ends the need to agree on them too, whether it came before or after.
+- A purchase made before its number was closed can still be ruled on. The rebuild goes on through
+  its successors' purchases, and a report ends the need to agree on them too, whether it came before
+  or after.
 - A number is in use from its first purchase, even one that's later ruled fraud, so a card can't be
   reissued before that, or as itself.
 - A `changed` line is for a different decision. A different score alone isn't listed.
@@ -53,7 +56,7 @@ A reissue gives a card a new number, and a *card* here is the same one under all
   out the weakest.
 - An amount is from 0.01 to 9999999999.99, so refunds and zero-amount checks are refused.
 - Columns may be in any order, and others are ignored. Ids are numbers, so 007 and 7 are the same.
-- A malformed row is refused before anything runs. A repeated purchase id, a ruling with no earlier
-  purchase, a purchase on a closed number, or a reissue of a number that isn't in use or as one that
-  ever was, stops the run at that line. A run that stops prints no summary and no tally.
+- A malformed row is refused before anything runs. A repeated id, of a purchase or an attempt, a
+  ruling with no earlier purchase or attempt, or a reissue of a number that isn't in use or as one
+  that ever was, stops the run at that line. A run that stops prints no summary and no tally.
 - Nothing is saved between runs.

@@ -463,9 +463,21 @@ test "a report on a successor leaves the profile that it took over" with scenari
 
 const reissued_once = header + "purchase,1,1,10,40.00\nreissue,1,2,,\n"
 
+test "a purchase on a closed number isn't learned or counted" with scenarios {
+  expected = """
+    reissue  card 1 as card 2
+    closed   #2 on card 1 (40.00 at shop 10)
+    card 2, old: usually 40.00, give or take 0.00, at shops [10]
+    card 2, new: usually 40.00, give or take 0.00, at shops [10]
+    1 purchase, 0 confirmed as fraud.
+    Old and new agreed on the 1 made before any report on their card.
+    0 later decisions changed: 0 now declined, 0 now approved.
+    """
+  expect_output("compare --profiles", reissued_once + "purchase,2,1,10,40.00\n", expected)
+}
+
 test "a number that can't be used stops the run at its line" with scenarios {
   (row, message) = each(
-    ("purchase,2,1,10,40.00", "card 1 is closed, so it can't make a purchase"),
     ("reissue,1,3,,", "card 1 isn't in use, so it can't be reissued"),
     ("reissue,4,3,,", "card 4 isn't in use, so it can't be reissued"),
     ("reissue,2,1,,", "card 1 has already been used, so it can't be a successor"),

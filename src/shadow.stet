@@ -4,8 +4,8 @@ import ./card { Card, Revision, Ruling }
 import ./legacy { Assessment, Decision, Legacy, LegacyCard }
 import ./outcomes {
   acts_on_ruling, agrees, card_of, disagrees, first_of, has_purchase, has_report, history,
-  is_closed, is_in_use, leaves_no_trace, lists_and_counts, records_arrival, records_reissue, records_sale, rules_on,
-  stands_as,
+  is_closed, is_in_use, leaves_no_trace, lists_and_counts, records_arrival, records_reissue,
+  records_sale, rules_on, stands_as,
 }
 import ./profile { Purchase }
 
@@ -21,7 +21,7 @@ pub data Comparison { sale: Sale, legacy: Assessment, replacement: Assessment }
 // A new ruling on a sale, and the open purchases for which it changed the hindsight.
 pub data Rebuild { sale: Sale, ruling: Ruling, overturned: Ruling?, revisions: List<Revision> }
 
-pub type Finding = changed(Comparison) | rebuilt(Rebuild) | reissued(Reissue)
+pub type Finding = changed(Comparison) | rebuilt(Rebuild) | reissued(Reissue) | turned_away(Sale)
 
 // How a purchase stands, by the rulings so far.
 pub data Standing {
@@ -34,7 +34,6 @@ pub data Standing {
 pub type BadEvent =
   | repeated_purchase(id: u64)
   | unknown_purchase(id: u64, ruling: Ruling)
-  | purchase_on_closed(number: u64)
   | reissue_of_unused(number: u64)
   | reissue_as_used(number: u64)
 
@@ -67,6 +66,7 @@ pub type Shadow {
   pub readonly first_numbers: Map<u64, u64> = Map(),  // By each successor, even a closed one.
   pub readonly totals: Totals = Totals {},
   pub readonly places: Map<u64, Place> = Map(),  // By the purchase's id, in order of arrival.
+  pub readonly turned_away: Set<u64> = Set(),    // The ids of the attempts on closed numbers.
 }
   // A successor belongs to a card that exists, and is no card's first number. Each card is found by
   // the number that it has in use, so no two cards share one.
@@ -86,6 +86,9 @@ pub type Shadow {
     }
   }
 
+  // Nor does a purchase share one with an attempt that was turned away.
+  claim every id in @turned_away { not @places.has(id) }
+
   // The summary and the tally count the same changed decisions.
   claim @totals.newly_declined == @places.values().count(place => place.changed_to == :declined)
   claim @totals.newly_approved == @places.values().count(place => place.changed_to == :approved)
@@ -100,14 +103,16 @@ pub type Shadow {
   }
 
 pub fn Shadow.new() -> Shadow {
-  claim result.cards.is_empty() and result.totals == Totals {}
+  claim result.cards.is_empty() and result.turned_away.is_empty() and result.totals == Totals {}
 
   Shadow {}
 }
 
 pub fn Shadow.apply(edit self, event: Event) -> Finding? {
   claim if event is :ruling(id, ruling) {
-    if has_purchase(old self, id) {
+    if (old @turned_away).has(id) {
+      succeeds and result is none and identical(self, old self)
+    } else if has_purchase(old self, id) {
       succeeds and acts_on_ruling(id, ruling, old self, self, result)
     } else {
       fails BadEvent.unknown_purchase(unknown, refused)
@@ -118,14 +123,12 @@ pub fn Shadow.apply(edit self, event: Event) -> Finding? {
   }
 
   claim if event is :purchase(sale) {
-    if has_purchase(old self, sale.id) {
+    if has_purchase(old self, sale.id) or (old @turned_away).has(sale.id) {
       fails BadEvent.repeated_purchase(repeated)
         and repeated == sale.id
         and identical(self, old self)
     } else if is_closed(old self, sale.card) {
-      fails BadEvent.purchase_on_closed(closed)
-        and closed == sale.card
-        and identical(self, old self)
+      succeeds and result == Finding.turned_away(sale)
     } else {
       records_sale(sale, old self, self) and not fails BadEvent(_)
     }
@@ -153,11 +156,18 @@ pub fn Shadow.apply(edit self, event: Event) -> Finding? {
       and leaves_no_trace(old self, self)
   }
 
+  // An attempt that's turned away takes its id for good, and nothing else counts as one.
+  claim every id: u64 {
+    @turned_away.has(id)
+      == ((old @turned_away).has(id)
+        or (succeeds and result is some(:turned_away(sale)) and sale.id == id))
+  }
+
   // No purchase that has been made is ever moved to another cardholder's card.
   claim every _, place in old @places { card_of(self, place.card) == card_of(old self, place.card) }
 
   // Until a card has a report, a sale stops the run just if the two systems differ.
-  claim if event is :purchase(sale) and succeeds {
+  claim if event is :purchase(sale) and not is_closed(old self, sale.card) and succeeds {
     has_report(old self, card_of(old self, sale.card)) or agrees(card_of(old self, sale.card), self)
   }
 
@@ -166,12 +176,14 @@ pub fn Shadow.apply(edit self, event: Event) -> Finding? {
     not has_report(old self, card) and disagrees(card, self)
   }
 
-  claim if event is :purchase(sale) and succeeds {
+  claim if event is :purchase(sale) and not is_closed(old self, sale.card) and succeeds {
     last LegacyCard.authorize returned legacy
       and lists_and_counts(sale, legacy, old self, self, result)
   }
 
-  claim if event is :purchase(sale) and succeeds { records_arrival(sale, old self, self, result) }
+  claim if event is :purchase(sale) and not is_closed(old self, sale.card) and succeeds {
+    records_arrival(sale, old self, self, result)
+  }
 
   // The older system keeps one profile for each card. It's shown each sale once, on the sale's own
   // card, and it's that card's final profile that's compared.
@@ -194,7 +206,7 @@ pub fn Shadow.apply(edit self, event: Event) -> Finding? {
   }
 
   match event {
-    :purchase(sale) => :changed(try @authorize(sale))
+    :purchase(sale) => @authorize(sale)
     :ruling(id, ruling) => @rule(id, ruling)
     :reissue(reissue) => @reissue(reissue)
   }
@@ -223,9 +235,9 @@ fn Shadow.standing_at(self, place: Place) -> Standing {
   }
 }
 
-// Returns the two assessments if their decisions differ.
-fn Shadow.authorize(edit self, sale: Sale) -> Comparison? {
-  if @places.has(sale.id) { fail BadEvent.repeated_purchase(sale.id) }
+// Returns none if the two systems make the same decision.
+fn Shadow.authorize(edit self, sale: Sale) -> Finding? {
+  if @places.has(sale.id) or @turned_away.has(sale.id) { fail BadEvent.repeated_purchase(sale.id) }
 
   edit pair = @cards.get_or_insert_by(@first_number(sale.card), () => Pair {
     number: sale.card,
@@ -233,7 +245,10 @@ fn Shadow.authorize(edit self, sale: Sale) -> Comparison? {
     replacement: Card(),
   })
 
-  if pair.number != sale.card { fail BadEvent.purchase_on_closed(sale.card) }
+  if pair.number != sale.card {
+    @turned_away.add(sale.id)
+    return :turned_away(sale)
+  }
 
   @places[sale.id] = Place { card: sale.card, position: pair.replacement.entries.size }
   legacy = pair.legacy.authorize(sale.purchase)
@@ -254,16 +269,18 @@ fn Shadow.authorize(edit self, sale: Sale) -> Comparison? {
     :approved => @totals.newly_approved += 1
   }
 
-  comparison
+  :changed(comparison)
 }
 
 // The older module has no way to use a ruling, so only the replacement is told. Returns none if the
-// purchase has this ruling already.
+// purchase has this ruling already, or was turned away.
 fn Shadow.rule(edit self, id: u64, ruling: Ruling) -> Finding? {
   claim if (old @places).get(id) is some(place) {
     card = card_of(old self, place.card)
     succeeds and rules_on(card, place.position, ruling, old self, self, result)
   }
+
+  if @turned_away.has(id) { return none }
 
   place = @places.get(id) else fail BadEvent.unknown_purchase(id, ruling)
   edit pair = @cards.get(@first_number(place.card)) else panic("every purchase's card is kept")

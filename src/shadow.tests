@@ -210,7 +210,7 @@ test "a successor has to agree if its card has had no report" {
 }
 
 // There are few numbers, so that every kind of clash comes up.
-test "just the rows that misuse a number are refused" (seed: u32) {
+test "just the rows that misuse a number are refused or turned away" (seed: u32) {
   set_time_limit(120s)
   var rng = random.new(seed), shadow = Shadow(), in_use = Set<u64>(), ever_used = Set<u64>()
   for id in 0..30 {
@@ -218,12 +218,11 @@ test "just the rows that misuse a number are refused" (seed: u32) {
     if rng.chance(0.3) {
       purchase = buy(u64(id), number, 1, 40_00)
       if ever_used.has(number) and not in_use.has(number) {
-        expect shadow.apply(purchase) fails BadEvent.purchase_on_closed(named) and named == number
-        continue
+        expect shadow.apply(purchase) is some(:turned_away(sale)) and sale.card == number
+      } else {
+        expect shadow.apply(purchase) is none
+        in_use.add(number)
       }
-
-      expect shadow.apply(purchase) is none
-      in_use.add(number)
     } else {
       reissue = Reissue { closed: number, successor: u64(rng.below(10)) }
       if not in_use.has(number) {

@@ -68,6 +68,12 @@ fn reissue_in_both(edit shadow: Shadow, edit facts: List<Fact>, reissue: Reissue
   }
 }
 
+// The model has no fact for an attempt on a closed number, or for a ruling on one.
+fn attempt_in_both(edit shadow: Shadow, sale: Sale, ruling: Ruling) {
+  expect shadow.apply(:purchase(sale)) is some(:turned_away(attempt)) and attempt == sale
+  expect shadow.apply(:ruling(sale.id, ruling)) is none
+}
+
 fn rule_in_both(edit shadow: Shadow, edit facts: List<Fact>, at: Size, ruling: Ruling) {
   was = facts[at]
   before = model_of(was.card, facts)
@@ -143,6 +149,8 @@ test "any mix of purchases, rulings and reissues agrees with the model" (seed: u
       if facts.any(fact => fact.card == card) {
         successor = u64(1000 - arrival)
         reissue_in_both(edit shadow, edit facts, Reissue { closed: card, successor })
+        attempt = Sale { id: successor, card, purchase }
+        attempt_in_both(edit shadow, attempt, Ruling.all[arrival % 2])
         card = successor
       }
     }

@@ -10,7 +10,7 @@ import ./tally { Split, Subtotal, Tally }
 pub fn finding_lines(finding: Finding) -> List<Text> {
   // A finding has a line of its own, and then one for each revision.
   claim match finding {
-    :changed(_) | :reissued(_) => result.size == 1
+    :changed(_) | :reissued(_) | :turned_away(_) => result.size == 1
     :rebuilt(rebuild) => result.size == 1 + rebuild.revisions.size
       and every at, revision in rebuild.revisions {
         result[1 + at] == revision_line(revision, rebuild.ruling)
@@ -22,6 +22,7 @@ pub fn finding_lines(finding: Finding) -> List<Text> {
     :rebuilt(rebuild) => [ruling_line(rebuild)]
       + rebuild.revisions.map(revised => revision_line(revised, rebuild.ruling))
     :reissued(reissue) => ["reissue  card {reissue.closed} as card {reissue.successor}"]
+    :turned_away(sale) => ["closed   {sale_text(sale)}"]
   }
 }
 
@@ -103,7 +104,6 @@ pub fn bad_event_text(problem: BadEvent) -> Text {
     :repeated_purchase(id) => "there's already a purchase #{id}"
     :unknown_purchase(id, :fraud) => "there's no earlier purchase #{id} to report"
     :unknown_purchase(id, :genuine) => "there's no earlier purchase #{id} to confirm"
-    :purchase_on_closed(number) => "card {number} is closed, so it can't make a purchase"
     :reissue_of_unused(number) => "card {number} isn't in use, so it can't be reissued"
     :reissue_as_used(number) => "card {number} has already been used, so it can't be a successor"
   }
