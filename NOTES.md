@@ -1,10 +1,5 @@
 # Notes
 
-## Open questions
-- Should a ruling that comes after a reissue, on a purchase made on the closed number, reach the
-  successor? The ticket doesn't say. For now it does, since the successor would otherwise keep the
-  fraud that it inherited, against rule 1. So rule 6 counts a card and its successors as one card.
-
 ## Rules that must always hold
 A purchase's *ruling* is its latest `fraud` or `genuine` row. A purchase with no ruling is *open*.
 A reissue gives a card a new number, and a *card* here is the same one under all of its numbers.
@@ -27,6 +22,7 @@ A reissue gives a card a new number, and a *card* here is the same one under all
 10. A closed number is never used again, for a purchase or for another card.
 11. An attempt on a closed number, ruled on or not, changes no profile, decision or total, and never
     reopens the number.
+12. A ruling on a purchase made before its number was closed reaches the successor.
 
 ## Other rules
 - A decline is final, even if only the fraud caused it. Later purchases are scored without the
@@ -41,9 +37,8 @@ A reissue gives a card a new number, and a *card* here is the same one under all
 - Below a ruling come the open purchases whose hindsight it changed, and never one that has a ruling.
 - Any report ends the need to agree on its card for good, even if it's withdrawn or its purchase was
   never learned. A `genuine` row doesn't end it.
-- A purchase made before its number was closed can still be ruled on. The rebuild goes on through
-  its successors' purchases, and a report ends the need to agree on them too, whether it came before
-  or after.
+- A rebuild goes on through the successors' purchases, and a report ends the need to agree on them
+  too, whether it came before or after the reissue.
 - A number is in use from its first purchase, even one that's later ruled fraud, so a card can't be
   reissued before that, or as itself.
 - A `changed` line is for a different decision. A different score alone isn't listed.
