@@ -644,3 +644,36 @@ test "attempts on closed numbers, ruled on or not, add their own lines and chang
       == expected.stdout.lines()
   })
 }
+
+fn several_lines_warning(line: Int, line_count: Int) -> Text {
+  "unlearn: warning: line {line}: "
+    + "this row takes {line_count} lines, so a stray quote may be hiding other rows\n"
+}
+
+test "two ditto marks are read as one note, with a warning" with scenarios {
+  rows = """
+    event,id,card,shop,amount,note
+    purchase,1,1,10,40.00,lunch
+    purchase,2,1,10,40.00,\"
+    fraud,1,,,,
+    purchase,3,1,10,40.00,\"
+    """
+  expected = """
+    2 purchases, 0 confirmed as fraud.
+    Old and new agreed on the 2 made before any report on their card.
+    0 later decisions changed: 0 now declined, 0 now approved.
+    """
+  with_tool(() => {
+    expect run_command("compare", input: rows + "\n")
+      == CommandResult { stdout: expected + "\n", stderr: several_lines_warning(3, 3) }
+  })
+}
+
+test "a warning comes before the error that a hidden row leads to" with scenarios {
+  rows = "event,id,card,shop,amount,note\npurchase,1,1,10,4,\"\npurchase,2,1,10,4,\"\nfraud,2,,,,\n"
+  stopped = refused("line 4: there's no earlier purchase #2 to report")
+  with_tool(() => {
+    expect run_command("compare", input: rows)
+      == CommandResult { ..stopped, stderr: several_lines_warning(2, 2) + stopped.stderr }
+  })
+}
