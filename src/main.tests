@@ -677,3 +677,49 @@ test "a warning comes before the error that a hidden row leads to" with scenario
       == CommandResult { ..stopped, stderr: several_lines_warning(2, 2) + stopped.stderr }
   })
 }
+
+// Some ways to write a note, and how many line breaks each has. A CR alone isn't one.
+const notes: [(Str, Int)] = [
+  ("", 0),
+  ("lunch", 0),
+  ("\"\"", 0),
+  ("\"Smith, \"\"J\"\"\"", 0),
+  ("\"a\rb\"", 0),
+  ("\"\n\"", 1),
+  ("\"a\r\nb\"", 1),
+  ("\"\"\"\n\n\"\"\"", 2),
+  ("\"\nfraud,1,,,,\r\n\nb\"", 3),
+]
+
+test "however a file is laid out, just its suspect rows get warnings" (seed: u32) with scenarios {
+  set_time_limit(120s)
+  var rng = random.new(seed)
+  plain = events.encode(invent.events(seed, 2, rng.below(6)))
+  var file: Text = if rng.chance(0.2) { "\u{feff}" } else { "" }
+  var warnings = ""
+  for row in plain.lines() {
+    while rng.chance(0.2) { file.add(any_line_ending(edit rng)) }
+    line = 1 + file.count("\n")
+    (first, first_breaks) = notes[rng.below(notes.size)]
+    (last, last_breaks) = if row.starts_with("event") {
+      notes[0]
+    } else {
+      notes[rng.below(notes.size)]
+    }
+
+    line_count = 1 + first_breaks + last_breaks
+    if line_count > 1 { warnings.add(several_lines_warning(line, line_count)) }
+    file.add("{first},{row},{last}{any_line_ending(edit rng)}")
+  }
+
+  while rng.chance(0.2) { file.add(any_line_ending(edit rng)) }
+  with_tool(() => {
+    stdout = run_command("compare --profiles", input: plain).stdout
+    expect run_command("compare --profiles", input: file)
+      == CommandResult { stdout, stderr: warnings }
+  })
+}
+
+fn any_line_ending(edit rng: random.Rng) -> Str {
+  if rng.chance(0.5) { "\n" } else { "\r\n" }
+}
