@@ -30,20 +30,47 @@ BadRow is Shown {
 
 pub data NumberedEvent { line: Size, event: Event }
 
-pub fn decode(text: Str) -> List<NumberedEvent> {
-  var reader = csv.named_reader(text, ','), events = List<NumberedEvent>()
+// A row that's valid CSV, but may not be what was meant. `line` is where the row starts.
+pub data Warning { line: Size, doubt: Doubt }
+pub type Doubt = several_lines(count: Int)
+
+Warning is Shown {
+  fn text(self) -> Text {
+    match @doubt {
+      :several_lines(count) =>
+        "line {@line}: this row takes {count} lines, so a stray quote may be hiding other rows"
+    }
+  }
+}
+
+pub data Feed { events: List<NumberedEvent> = [], warnings: List<Warning> = [] }
+
+pub fn decode(text: Str) -> Feed {
+  var reader = csv.named_reader(text, ','), feed = Feed {}
   if not csv.column_names<Row>().all(name => reader.names.has(name)) {
     fail BadRow { line: 1, mistake: :missing_header }
   }
 
+  feed.warn_if_several_lines(reader.line, reader.names)
   while reader.next() {
     row = reader.decode<Row>()
     event = event_of(row) catch mistake { fail BadRow { line: reader.line, mistake } }
-    events.push(NumberedEvent { line: reader.line, event })
+    feed.events.push(NumberedEvent { line: reader.line, event })
+    feed.warn_if_several_lines(reader.line, reader.row)
   }
 
-  events
+  feed
 }
+
+fn Feed.warn_if_several_lines(edit self, line: Size, cells: [Text]) {
+  count = line_count(cells)
+  if count > 1 {
+    @warnings.push(Warning { line, doubt: :several_lines(count) })
+  }
+}
+
+// How many lines of the file a row takes.
+fn line_count(cells: [Text]) -> Int { 1 + cells.sum(cell => cell.count("\n")) }
 
 fn event_of(row: Row) -> Event {
   match (row.event, row.card, row.shop, row.amount) {

@@ -12,7 +12,7 @@ test "events are written as CSV" {
 }
 
 test "what's written reads back the same" (events: List<Event>) {
-  expect decode(encode(events)).map(numbered => numbered.event) == events
+  expect decode(encode(events)).events.map(numbered => numbered.event) == events
 }
 
 test "a spreadsheet's export is read by its columns' names" {
@@ -21,7 +21,7 @@ test "a spreadsheet's export is read by its columns' names" {
     + "\r\n"
     + "7,,chargeback,,,fraud"
   sale = Sale { id: 7, card: 2, purchase: Purchase { shop: 30, cents: 12_50 } }
-  expect decode(sample).map(row => (row.line, row.event))
+  expect decode(sample).events.map(row => (row.line, row.event))
     == [(2, :purchase(sale)), (5, :ruling(7, :fraud))]
 }
 
@@ -42,7 +42,7 @@ test "a row must have just the cells that its event needs" {
 }
 
 test "a reissue has both numbers, and nothing else" {
-  expect decode(header + "reissue,1,2,,\n")[0].event
+  expect decode(header + "reissue,1,2,,\n").events[0].event
     == Event.reissue(Reissue { closed: 1, successor: 2 })
   expect refusal("reissue,1,{each(",,", "2,4,", "2,,4")}\n")
     == "line 2: a reissue takes just the closed number and its successor"

@@ -64,9 +64,12 @@ fn demo(options: Invention) {
 
 fn read_events(file: cli.File?) -> List<events.NumberedEvent> {
   // The cells that matter are ASCII, so a stray byte in one of them is still refused.
-  events.decode(io.reader_or_stdin(file?.path()).read_all().utf8_lossy()) catch e {
+  feed = events.decode(io.reader_or_stdin(file?.path()).read_all().utf8_lossy()) catch e {
     fail Failure { exit_code: bad_input, message: "{e}" }
   }
+
+  for warning in feed.warnings { io.print_error("unlearn: warning: {warning}") }
+  feed.events
 }
 
 fn compare(options: Compare) {

@@ -122,7 +122,7 @@ test "bad input is refused with its line" with scenarios {
 test "a disagreement before any report stops the run with exit code 1" {
   Legacy.score.answer_next(Assessment { score: 700, decision: :declined })
   var shadow = Shadow()
-  first = events.decode(stolen_card.utf8_lossy())[0].event
+  first = events.decode(stolen_card.utf8_lossy()).events[0].event
   message = "old and new disagree before any report: #1 on card 1 (38.00 at shop 10): "
     + "old approved (score 0), new declined (score 700)"
   expect apply(edit shadow, first) fails Failure { exit_code: 1, message: said } and said == message
