@@ -723,3 +723,22 @@ test "however a file is laid out, just its suspect rows get warnings" (seed: u32
 fn any_line_ending(edit rng: random.Rng) -> Str {
   if rng.chance(0.5) { "\n" } else { "\r\n" }
 }
+
+fn no_ending_warning(line: Int) -> Text {
+  "unlearn: warning: line {line}: "
+    + "the last row has no line ending, so the file may have been cut short\n"
+}
+
+test "a file that's cut inside an amount is read as it stands, with a warning" with scenarios {
+  expected = """
+    fraud    #6 on card 1 (55.00 at shop 666)
+               without it, #7 (95.00 at shop 666) would have been declined, so it's unlearned too
+    9 purchases, 1 confirmed as fraud.
+    Old and new agreed on the 8 made before any report on their card.
+    0 later decisions changed: 0 now declined, 0 now approved.
+    """
+  with_tool(() => {
+    expect run_command("compare", input: stolen_card_up_to(9) + "purchase,9,1,666,12")
+      == CommandResult { stdout: expected + "\n", stderr: no_ending_warning(11) }
+  })
+}
