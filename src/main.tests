@@ -697,22 +697,25 @@ test "however a file is laid out, just its suspect rows get warnings" (seed: u32
   plain = events.encode(invent.events(seed, 2, rng.below(6)))
   var file: Text = if rng.chance(0.2) { "\u{feff}" } else { "" }
   var warnings = ""
-  for row in plain.lines() {
+  rows = plain.lines()
+  is_cut = rng.chance(0.5)
+  for at, row in rows {
     while rng.chance(0.2) { file.add(any_line_ending(edit rng)) }
     line = 1 + file.count("\n")
     (first, first_breaks) = notes[rng.below(notes.size)]
-    (last, last_breaks) = if row.starts_with("event") {
-      notes[0]
-    } else {
-      notes[rng.below(notes.size)]
-    }
+    (last, last_breaks) = if at == 0 { notes[0] } else { notes[rng.below(notes.size)] }
 
     line_count = 1 + first_breaks + last_breaks
     if line_count > 1 { warnings.add(several_lines_warning(line, line_count)) }
-    file.add("{first},{row},{last}{any_line_ending(edit rng)}")
+    file.add("{first},{row},{last}")
+    if is_cut and at == rows.size - 1 {
+      warnings.add(no_ending_warning(line))
+    } else {
+      file.add(any_line_ending(edit rng))
+    }
   }
 
-  while rng.chance(0.2) { file.add(any_line_ending(edit rng)) }
+  while not is_cut and rng.chance(0.2) { file.add(any_line_ending(edit rng)) }
   with_tool(() => {
     stdout = run_command("compare --profiles", input: plain).stdout
     expect run_command("compare --profiles", input: file)
@@ -740,5 +743,22 @@ test "a file that's cut inside an amount is read as it stands, with a warning" w
   with_tool(() => {
     expect run_command("compare", input: stolen_card_up_to(9) + "purchase,9,1,666,12")
       == CommandResult { stdout: expected + "\n", stderr: no_ending_warning(11) }
+  })
+}
+
+test "a file that's cut anywhere inside a row is refused, or gets a warning" with scenarios {
+  whole = "{header}purchase,1,1,10,120.00\r\nreissue,1,23,,\n\nfraud,1,,,\n"
+  with_tool(() => {
+    for size in 0..=whole.size {
+      kept = whole[..size]
+      shown = run_command("compare", input: kept)
+      if kept.ends_with("\n") {
+        expect shown.exit_code == 0 and shown.stderr == ""
+      } else if shown.exit_code == 0 {
+        expect shown.stderr == no_ending_warning(1 + kept.count("\n"))
+      } else {
+        expect shown.exit_code == 2 and shown.stdout == ""
+      }
+    }
   })
 }
