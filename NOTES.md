@@ -23,7 +23,8 @@ A reissue gives a card a new number, and a *card* here is the same one under all
 11. An attempt on a closed number, ruled on or not, changes no profile, decision or total, and never
     reopens the number.
 12. A ruling on a purchase made before its number was closed reaches the successor.
-13. A file that's accepted gets a warning for just those rows that take several lines.
+13. A file that's accepted gets a warning for just those rows that take several lines or lack a line
+    ending.
 
 ## Other rules
 - A decline is final, even if only the fraud caused it. Later purchases are scored without the
@@ -56,5 +57,6 @@ A reissue gives a card a new number, and a *card* here is the same one under all
   ruling with no earlier purchase or attempt, or a reissue of a number that isn't in use or as one
   that ever was, stops the run at that line. A run that stops prints no summary and no tally.
 - A file with a malformed row gets no warnings. A run that stops at an event has printed them all.
+- A last row that takes several lines and has no line ending gets both warnings.
 - A line ends in LF or CR LF, so a CR alone inside a quoted cell doesn't start another.
 - Nothing is saved between runs.

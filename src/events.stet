@@ -32,13 +32,15 @@ pub data NumberedEvent { line: Size, event: Event }
 
 // A row that's valid CSV, but may not be what was meant. `line` is where the row starts.
 pub data Warning { line: Size, doubt: Doubt }
-pub type Doubt = several_lines(count: Int)
+pub type Doubt = several_lines(count: Int) | no_line_ending
 
 Warning is Shown {
   fn text(self) -> Text {
     match @doubt {
       :several_lines(count) =>
         "line {@line}: this row takes {count} lines, so a stray quote may be hiding other rows"
+      :no_line_ending =>
+        "line {@line}: the last row has no line ending, so the file may have been cut short"
     }
   }
 }
@@ -51,12 +53,18 @@ pub fn decode(text: Str) -> Feed {
     fail BadRow { line: 1, mistake: :missing_header }
   }
 
-  feed.warn_if_several_lines(reader.line, reader.names)
+  header_line = reader.line
+  feed.warn_if_several_lines(header_line, reader.names)
   while reader.next() {
     row = reader.decode<Row>()
     event = event_of(row) catch mistake { fail BadRow { line: reader.line, mistake } }
     feed.events.push(NumberedEvent { line: reader.line, event })
     feed.warn_if_several_lines(reader.line, reader.row)
+  }
+
+  if not text.ends_with("\n") {
+    line = feed.events.last()?.line else header_line
+    feed.warnings.push(Warning { line, doubt: :no_line_ending })
   }
 
   feed

@@ -68,7 +68,7 @@ test "every kind of revision is printed, under its own card's report" with scena
     1 later decision changed: 0 now declined, 1 now approved.
     """
   with_tool(() => {
-    expect run_command("compare", input: header + usual_rows(1) + usual_rows(2) + rows)
+    expect run_command("compare", input: header + usual_rows(1) + usual_rows(2) + rows + "\n")
       == CommandResult { stdout: expected + "\n" }
   })
 }
@@ -160,9 +160,10 @@ fn stolen_card_up_to(rows: Size) -> Text {
   stolen_card.utf8_lossy().lines()[..1 + rows].join("\n") + "\n"
 }
 
+// The input and the output each get their last line ending here.
 fn expect_output(command: Str, input: Str, expected: Str) {
   with_tool(() => {
-    expect run_command(command, input: input) == CommandResult { stdout: "{expected}\n" }
+    expect run_command(command, input: "{input}\n") == CommandResult { stdout: "{expected}\n" }
   })
 }
 
@@ -473,7 +474,7 @@ test "a purchase on a closed number isn't learned or counted" with scenarios {
     Old and new agreed on the 1 made before any report on their card.
     0 later decisions changed: 0 now declined, 0 now approved.
     """
-  expect_output("compare --profiles", reissued_once + "purchase,2,1,10,40.00\n", expected)
+  expect_output("compare --profiles", reissued_once + "purchase,2,1,10,40.00", expected)
 }
 
 test "a number that can't be used stops the run at its line" with scenarios {
@@ -561,7 +562,7 @@ test "an attempt on a closed number is turned away, and the run goes on" with sc
     now declined: 0 fraud (0.00), 0 genuine (0.00), 0 open (0.00)
     now approved: 0 fraud (0.00), 0 genuine (0.00), 0 open (0.00)
     """
-  expect_output("compare --profiles --tally", "{five_usual}{rows}\n", expected)
+  expect_output("compare --profiles --tally", five_usual + rows, expected)
 }
 
 test "a ruling on an attempt that was turned away does nothing" with scenarios {
@@ -586,7 +587,7 @@ test "a ruling on an attempt that was turned away does nothing" with scenarios {
     Old and new agreed on the 6 made before any report on their card.
     0 later decisions changed: 0 now declined, 0 now approved.
     """
-  expect_output("compare --profiles", "{five_usual}{rows}\n", expected)
+  expect_output("compare --profiles", five_usual + rows, expected)
 }
 
 test "an attempt can't share its id with a purchase or another attempt" with scenarios {
