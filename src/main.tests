@@ -763,3 +763,33 @@ test "a file that's cut anywhere inside a row is refused, or gets a warning" wit
     }
   })
 }
+
+test "other columns are ignored, even if their names are the same or aren't UTF-8" with scenarios {
+  // The second pair is "fee (€)" and "fee (£)" in Windows-1252.
+  (first, last) = each(
+    (concat(["note"]), concat(["note"])),
+    (concat(["fee (", [0x80], ")"]), concat(["fee (", [0xa3], ")"])),
+  )
+  file = concat([first, ",event,id,card,shop,amount,", last, "\na,purchase,1,1,10,40.00,b\n"])
+  expected = """
+    card 1, old: usually 40.00, give or take 0.00, at shops [10]
+    card 1, new: usually 40.00, give or take 0.00, at shops [10]
+    1 purchase, 0 confirmed as fraud.
+    Old and new agreed on the 1 made before any report on their card.
+    0 later decisions changed: 0 now declined, 0 now approved.
+    """
+  with_tool(() => {
+    expect run_command("compare --profiles", input: file)
+      == CommandResult { stdout: expected + "\n" }
+  })
+}
+
+test "one of the five columns that's named twice is refused by name" with scenarios {
+  name = each("event", "id", "card", "shop", "amount")
+  file = "event,id,card,shop,amount,{name}\npurchase,1,1,10,40.00,11\n"
+  with_tool(() => {
+    expect run_command("compare", input: file) == refused("line 1: two columns are named {name}")
+    expect run_command("compare", input: "\n" + file)
+      == refused("line 2: two columns are named {name}")
+  })
+}
