@@ -704,7 +704,7 @@ test "however a file is laid out, just its suspect rows get warnings" (seed: u32
     while rng.chance(0.2) { file.add(any_line_ending(edit rng)) }
     line = 1 + file.count("\n")
     (first, first_breaks) = notes[rng.below(notes.size)]
-    (last, last_breaks) = if at == 0 { notes[0] } else { notes[rng.below(notes.size)] }
+    (last, last_breaks) = notes[rng.below(notes.size)]
 
     line_count = 1 + first_breaks + last_breaks
     if line_count > 1 { warnings.add(several_lines_warning(line, line_count)) }
@@ -791,5 +791,46 @@ test "one of the five columns that's named twice is refused by name" with scenar
     expect run_command("compare", input: file) == refused("line 1: two columns are named {name}")
     expect run_command("compare", input: "\n" + file)
       == refused("line 2: two columns are named {name}")
+  })
+}
+
+// Nothing, one of our names with a difference, or any few bytes, which are seldom UTF-8.
+fn any_other_name(edit rng: random.Rng) -> List<u8> {
+  ours = ["event", "id", "card", "shop", "amount"][rng.below(5)]
+  stray = List.filled_by(rng.between(1, 3), _ => u8(rng.below(256)))
+  match rng.below(6) {
+    0 => []
+    1 => concat([ours.upper_ascii()])
+    2 => concat([" {ours}"])
+    3 => concat([ours, stray])
+    4 => concat([stray, ours])
+    else => stray
+  }
+}
+
+fn as_cell(name: [u8]) -> List<u8> {
+  needs_quotes = name.any(byte => byte is ',' | '"' | '\r' | '\n') or name.starts_with("\u{feff}")
+  if needs_quotes { concat(["\"", name.replace("\"", "\"\""), "\""]) } else { copy name }
+}
+
+test "other columns change no answer, wherever they are and whatever they're called" (seed: u32)
+    with scenarios {
+  set_time_limit(120s)
+  var rng = random.new(seed)
+  plain = stolen_card.utf8_lossy()
+  var rows = plain.lines().map(line => line.split(',').map(cell => copy cell.bytes))
+  var name = any_other_name(edit rng)
+  for _ in 0..rng.between(1, 12) {
+    if rng.chance(0.7) { name = any_other_name(edit rng) }
+    column = rng.between(0, rows[0].size)
+    rows[0].insert(column, as_cell(name))
+    for edit row in rows[1..] { row.insert(column, concat(["7"])) }
+  }
+
+  file = concat([rows.map(row => row.join(",")).join("\n"), "\n"])
+  with_tool(() => {
+    shown = run_command("compare --profiles --tally", input: file)
+    expect shown.exit_code == 0
+    expect shown.stdout == run_command("compare --profiles --tally", input: plain).stdout
   })
 }
