@@ -25,6 +25,7 @@ A reissue gives a card a new number, and a *card* here is the same one under all
 12. A ruling on a purchase made before its number was closed reaches the successor.
 13. A file that's accepted gets a warning for just those rows that take several lines or lack a line
     ending.
+14. The names of ignored columns never change an answer.
 
 ## Other rules
 - A decline is final, even if only the fraud caused it. Later purchases are scored without the
@@ -52,7 +53,9 @@ A reissue gives a card a new number, and a *card* here is the same one under all
 - Averages and shops fade with each learned purchase, and not with time. A thirteenth shop pushes
   out the weakest.
 - An amount is from 0.01 to 9999999999.99, so refunds and zero-amount checks are refused.
-- Columns may be in any order, and others are ignored. Ids are numbers, so 007 and 7 are the same.
+- Columns may be in any order. Others are ignored, even if they share a name or are in an older
+  encoding that keeps ASCII as it is. A header that names one of the five twice is refused, by name.
+- Ids are numbers, so 007 and 7 are the same.
 - A malformed row is refused before anything runs. A repeated id, of a purchase or an attempt, a
   ruling with no earlier purchase or attempt, or a reissue of a number that isn't in use or as one
   that ever was, stops the run at that line. A run that stops prints no summary and no tally.

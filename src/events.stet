@@ -13,6 +13,10 @@ type Kind = purchase | fraud | genuine | reissue
 data Row { event: Kind, id: u64, card: u64? = none, shop: u64? = none, amount: Money? = none }
 Row is csv.Csv
 
+const columns: List<Text> = csv.column_names<Row>()
+
+data Header { line: Size, names: List<Text> }
+
 pub table Mistake     | message: Str {
   missing_header      | "expected a header with the columns event, id, card, shop and amount"
   incomplete_purchase | "a purchase needs a card, a shop and an amount"
@@ -26,6 +30,12 @@ pub data BadRow { line: Size, mistake: Mistake }
 
 BadRow is Shown {
   fn text(self) -> Text { "line {@line}: {@mistake.message}" }
+}
+
+pub data RepeatedColumn { line: Size, name: Text }
+
+RepeatedColumn is Shown {
+  fn text(self) -> Text { "line {@line}: two columns are named {@name}" }
 }
 
 pub data NumberedEvent { line: Size, event: Event }
@@ -48,13 +58,10 @@ Warning is Shown {
 pub data Feed { events: List<NumberedEvent> = [], warnings: List<Warning> = [] }
 
 pub fn decode(text: Str) -> Feed {
-  var reader = csv.named_reader(text, ','), feed = Feed {}
-  if not csv.column_names<Row>().all(name => reader.names.has(name)) {
-    fail BadRow { line: 1, mistake: :missing_header }
-  }
-
-  header_line = reader.line
-  feed.warn_if_several_lines(header_line, reader.names)
+  header = read_header(text)
+  simplified = without_other_names(text, header)
+  var reader = csv.named_reader(simplified, ','), feed = Feed {}
+  feed.warn_if_several_lines(header.line, header.names)
   while reader.next() {
     row = reader.decode<Row>()
     event = event_of(row) catch mistake { fail BadRow { line: reader.line, mistake } }
@@ -63,11 +70,40 @@ pub fn decode(text: Str) -> Feed {
   }
 
   if not text.ends_with("\n") {
-    line = feed.events.last()?.line else header_line
+    line = feed.events.last()?.line else header.line
     feed.warnings.push(Warning { line, doubt: :no_line_ending })
   }
 
   feed
+}
+
+// The first row, which has to name each of our columns once.
+fn read_header(text: Str) -> Header {
+  var reader = csv.reader(text, ',')
+  if not reader.next() { fail BadRow { line: 1, mistake: :missing_header } }
+
+  for name in columns {
+    if reader.row.count(cell => cell == name) > 1 {
+      fail RepeatedColumn { line: reader.line, name }
+    }
+  }
+
+  if not columns.all(name => reader.row.has(name)) {
+    fail BadRow { line: 1, mistake: :missing_header }
+  }
+
+  Header { line: reader.line, names: reader.row }
+}
+
+// `csv.named_reader` refuses a repeated name unless it's empty, so the ignored columns lose theirs.
+// The header then fits on its last line, and every later row stays on the line where it was.
+fn without_other_names(text: Str, header: Header) -> Text {
+  last_line = header.line + line_count(header.names) - 1
+  var later_rows = text
+  for _ in 0..last_line { later_rows = later_rows.cut('\n').1 else "" }
+
+  names = header.names.map(name => if columns.has(name) { name[..] } else { "" })
+  "{"\n".repeat(last_line - 1)}{names.join(",")}\n{later_rows}"
 }
 
 fn Feed.warn_if_several_lines(edit self, line: Size, cells: [Text]) {

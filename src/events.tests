@@ -62,3 +62,8 @@ test "input with no header isn't taken for an empty list" {
     mistake: :missing_header,
   }
 }
+
+test "a row's line counts the blank lines and line breaks in and around the header" {
+  file = "\u{feff}\r\n\n\"a\nb\",event,id,card,shop,amount,\"a\nb\"\r\n\n,fraud,1,4,,,\n"
+  expect decode(file) fails BadRow { line: 7, mistake: :detailed_report }
+}
