@@ -183,3 +183,9 @@ test "each ruling overturns the other, wherever it lies among the checkpoints" {
     expect card.profile == legacy_profile_of(purchases)
   }
 }
+
+test "confirming purchases that are already learned scores nothing again" {
+  var card = card_of(List.filled(100, groceries))
+  for position in 0..100 { expect card.rule(position, :genuine).is_empty() }
+  expect Legacy.score.calls.size == 100
+}

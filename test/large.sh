@@ -44,3 +44,21 @@ awk -F, -v OFS=, '
 "$PROGRAM" compare reissued.csv --profiles > out
 test "$(grep -c '^reissue ' out)" = 100000
 grep -v '^reissue ' out | sed 's/^card 100001,/card 1,/' | cmp - expected
+
+# A ruling that neither learns nor unlearns its purchase is quick, however long the history. Each of
+# these runs takes a few seconds, and would take hours if each ruling rebuilt the profile.
+sed '$d' kept.csv > confirmed.csv
+seq 1 100000 | sed 's/.*/genuine,&,,,/' >> confirmed.csv
+timeout 120 "$PROGRAM" compare confirmed.csv --profiles > out
+grep -qxF '100,000 purchases, 0 confirmed as fraud, 100,000 as genuine.' out
+test "$(sed -n 's/^card 1, old: //p' out)" = "$(sed -n 's/^card 1, new: //p' out)"
+
+{
+  echo event,id,card,shop,amount
+  seq 1 5 | sed 's/.*/purchase,&,1,1,40.00/'
+  seq 6 100005 | sed 's/.*/purchase,&,1,2,5000.00/'
+  seq 6 100005 | sed 's/.*/fraud,&,,,/'
+  seq 6 100005 | sed 's/.*/genuine,&,,,/'
+} > declined.csv
+timeout 120 "$PROGRAM" compare declined.csv > out
+test "$(grep -c ', so its report is withdrawn$' out)" = 100000
