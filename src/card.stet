@@ -2,6 +2,7 @@
 // impossible to subtract a purchase from a profile, so a card keeps its purchases and some
 // checkpoints, and rebuilds the profile when one of the purchases gets a ruling.
 
+import cost
 import ./legacy { Assessment, Decision, Legacy }
 import ./profile { Profile, Purchase }
 import ./scoring { Verdict, judge }
@@ -111,6 +112,11 @@ pub fn Card.rule(edit self, position: Size, ruling: Ruling) -> List<Revision> {
     if at != position and entry.is_learned() != (old @entries)[at].is_learned() {
       any revision in result { revision.id == entry.id }
     }
+  }
+
+  // Unless the entry itself does, the work doesn't depend on how long the history is.
+  claim if succeeds and @entries[position].is_learned() == (old @entries)[position].is_learned() {
+    cost.steps() <= 50 and Legacy.score never called
   }
 
   var undone = @rewind(position / checkpoint_interval)

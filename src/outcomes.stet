@@ -31,6 +31,13 @@ pub spec fn has_purchase(shadow: Shadow, id: u64) -> Bool {
   }
 }
 
+// Whether there's a purchase with this id in the replacement's profile of its card.
+pub spec fn is_learned(shadow: Shadow, id: u64) -> Bool {
+  place = shadow.places.get(id) else return false
+  entry = history(shadow.cards, card_of(shadow, place.card)).get(place.position) else return false
+  entry.is_learned()
+}
+
 // Every other card is exactly as it was, in both systems.
 pub spec fn changes_only(card: u64, before: Shadow, now: Shadow) -> Bool {
   every other: u64 {

@@ -1,11 +1,12 @@
 // Runs the older C module and its replacement side by side, on the same events.
 
+import cost
 import ./card { Card, Revision, Ruling }
 import ./legacy { Assessment, Decision, Legacy, LegacyCard }
 import ./outcomes {
   acts_on_ruling, agrees, card_of, disagrees, first_of, has_purchase, has_report, history,
-  is_closed, is_in_use, leaves_no_trace, lists_and_counts, records_arrival, records_reissue,
-  records_sale, rules_on, stands_as,
+  is_closed, is_in_use, is_learned, leaves_no_trace, lists_and_counts, records_arrival,
+  records_reissue, records_sale, rules_on, stands_as,
 }
 import ./profile { Purchase }
 
@@ -161,6 +162,13 @@ pub fn Shadow.apply(edit self, event: Event) -> Finding? {
     @turned_away.has(id)
       == ((old @turned_away).has(id)
         or (succeeds and result is some(:turned_away(sale)) and sale.id == id))
+  }
+
+  // A ruling that neither learns nor unlearns its own purchase takes no longer on a long history.
+  claim if succeeds
+      and event is :ruling(id, _)
+      and is_learned(self, id) == is_learned(old self, id) {
+    cost.steps() <= 100 and Legacy.score never called
   }
 
   // No purchase that has been made is ever moved to another cardholder's card.
