@@ -30,8 +30,9 @@ A reissue gives a card a new number, and a *card* here is the same one under all
 ## Other rules
 - A decline is final, even if only the fraud caused it. Later purchases are scored without the
   declined one, so one of them can be unlearned although a run with no fraud approves it.
-- After a ruling of either kind, the card's later open purchases are judged again. Those that would
-  have been declined are unlearned, though nobody has reported them.
+- After a ruling that learns or unlearns its own purchase, the card's later open purchases are judged
+  again. Those that would have been declined are unlearned, though nobody has reported them. Any
+  other ruling takes no longer on a long history than on a short one.
 - A report can put a card back in its warm-up, where any amount passes.
 - Each system learns by its own decisions, so a purchase that only the old one declined makes its
   shop familiar in the new one. The old one is told of no ruling.

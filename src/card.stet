@@ -90,8 +90,9 @@ pub fn Card.authorize(edit self, id: u64, purchase: Purchase) -> Assessment {
   verdict.assessment
 }
 
-// Rebuilds the profile with this ruling on the entry at this position. The later purchases are
-// scored again, since that entry may be why one was approved or declined.
+// Gives the entry at this position a ruling. If that learns or unlearns it, the profile is rebuilt
+// and the later purchases are scored again, since that entry may be why one was approved or
+// declined.
 pub fn Card.rule(edit self, position: Size, ruling: Ruling) -> List<Revision> {
   require position < @entries.size
 
@@ -119,11 +120,19 @@ pub fn Card.rule(edit self, position: Size, ruling: Ruling) -> List<Revision> {
     cost.steps() <= 50 and Legacy.score never called
   }
 
+  current = @entries[position]
+  if Entry { ..current, ruling }.is_learned() == current.is_learned() {
+    @entries[position].ruling = ruling
+    proof same_lessons_replay_alike(old @entries, @entries)
+    proof same_hindsight_has_no_revisions(old @entries, @entries)
+    return []
+  }
+
   var undone = @rewind(position / checkpoint_interval)
   undone[position % checkpoint_interval].ruling = ruling
 
   var revisions = List<Revision>()
-  proof same_entries_have_no_revisions(old @entries, @entries)
+  proof same_hindsight_has_no_revisions(old @entries, @entries)
   for done, earlier in undone {
     invariant @entries.size == position / checkpoint_interval * checkpoint_interval + done
 
@@ -164,11 +173,26 @@ pub spec fn revisions_between(before: [Entry], now: [Entry]) -> [Revision] {
   earlier + [Revision { id: was.id, purchase: was.purchase, decision: was.decision, hindsight }]
 }
 
-proof fn same_entries_have_no_revisions(before: [Entry], now: [Entry]) {
-  require now.is_prefix_of(before)
+proof fn same_hindsight_has_no_revisions(before: [Entry], now: [Entry]) {
+  require now.size <= before.size
+  require every at, entry in now { entry.hindsight() == before[at].hindsight() }
   claim revisions_between(before, now).is_empty()
 
-  if not now.is_empty() { same_entries_have_no_revisions(before, now[..now.size - 1]) }
+  if not now.is_empty() { same_hindsight_has_no_revisions(before, now[..now.size - 1]) }
+}
+
+// If the same purchases are learned, then the profile is the same at every point.
+proof fn same_lessons_replay_alike(before: [Entry], now: [Entry]) {
+  require now.size == before.size
+  require every at, entry in now {
+    entry.purchase == before[at].purchase and entry.is_learned() == before[at].is_learned()
+  }
+
+  claim every size in 0..=now.size { replay(now[..size]) == replay(before[..size]) }
+
+  if not now.is_empty() {
+    same_lessons_replay_alike(before[..now.size - 1], now[..now.size - 1])
+  }
 }
 
 fn Entry.revision(self) -> Revision {
