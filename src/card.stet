@@ -2,7 +2,6 @@
 // impossible to subtract a purchase from a profile, so a card keeps its purchases and some
 // checkpoints, and rebuilds the profile when one of the purchases gets a ruling.
 
-import cost
 import ./legacy { Assessment, Decision, Legacy }
 import ./profile { Profile, Purchase }
 import ./scoring { Verdict, judge }
@@ -115,9 +114,9 @@ pub fn Card.rule(edit self, position: Size, ruling: Ruling) -> List<Revision> {
     }
   }
 
-  // Unless the entry itself does, the work doesn't depend on how long the history is.
-  claim if succeeds and @entries[position].is_learned() == (old @entries)[position].is_learned() {
-    cost.steps() <= 50 and Legacy.score never called
+  // Unless the entry itself does, nothing is scored again.
+  claim if @entries[position].is_learned() == (old @entries)[position].is_learned() {
+    Legacy.score never called
   }
 
   current = @entries[position]

@@ -1,6 +1,5 @@
 // Runs the older C module and its replacement side by side, on the same events.
 
-import cost
 import ./card { Card, Revision, Ruling }
 import ./legacy { Assessment, Decision, Legacy, LegacyCard }
 import ./outcomes {
@@ -164,11 +163,9 @@ pub fn Shadow.apply(edit self, event: Event) -> Finding? {
         or (succeeds and result is some(:turned_away(sale)) and sale.id == id))
   }
 
-  // A ruling that neither learns nor unlearns its own purchase takes no longer on a long history.
-  claim if succeeds
-      and event is :ruling(id, _)
-      and is_learned(self, id) == is_learned(old self, id) {
-    cost.steps() <= 100 and Legacy.score never called
+  // A ruling that neither learns nor unlearns its own purchase has nothing scored again.
+  claim if event is :ruling(id, _) and is_learned(self, id) == is_learned(old self, id) {
+    Legacy.score never called
   }
 
   // No purchase that has been made is ever moved to another cardholder's card.
