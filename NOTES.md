@@ -2,7 +2,8 @@
 
 ## Rules that must always hold
 A purchase's *ruling* is its latest `fraud` or `genuine` row. A purchase with no ruling is *open*.
-A reissue gives a card a new number, and a *card* here is the same one under all of its numbers.
+A reissue gives a card a new number, and a *card* here is the same one under all of its numbers. A
+purchase row on a number that's already closed is an *attempt*, and doesn't count as a purchase.
 
 1. A card's new profile depends only on its purchases, the decisions made at the time and the
    current rulings, however late or often those changed. A purchase now ruled fraud leaves no trace,
@@ -30,9 +31,9 @@ A reissue gives a card a new number, and a *card* here is the same one under all
 ## Other rules
 - A decline is final, even if only the fraud caused it. Later purchases are scored without the
   declined one, so one of them can be unlearned although a run with no fraud approves it.
-- After a ruling that learns or unlearns its own purchase, the card's later open purchases are judged
-  again. Those that would have been declined are unlearned, though nobody has reported them. Any
-  other ruling takes no longer on a long history than on a short one.
+- After a ruling that learns or unlearns its own purchase, the card's later open purchases are
+  judged again. Those that would have been declined are unlearned, though nobody has reported them.
+  Any other ruling takes no longer on a long history than on a short one.
 - A report can put a card back in its warm-up, where any amount passes.
 - Each system learns by its own decisions, so a purchase that only the old one declined makes its
   shop familiar in the new one. The old one is told of no ruling.
