@@ -1,19 +1,12 @@
 // These tests run the real main on a simulated machine.
 import random
 import server/scenarios { CommandResult, run_command, start_command }
+import ./command {
+  expect_output, expect_result, header, refused, stolen_card, stolen_card_up_to, usual_rows,
+  with_tool,
+}
 import ./legacy { Assessment, Legacy, LegacyCard }
 import ./profile { Profile }
-
-const stolen_card: [u8] = embed "../examples/stolen-card.csv"
-const header = "event,id,card,shop,amount\n"
-
-fn with_tool(scene: fn()) {
-  scenarios.run(main, autostart: false, files: [("stolen.csv", stolen_card.utf8_lossy())], scene)
-}
-
-fn refused(message: Str) -> CommandResult {
-  CommandResult { exit_code: 2, stderr: "unlearn: {message}\n" }
-}
 
 test "a stolen card's decisions and profiles" with scenarios {
   expected = """
@@ -26,21 +19,14 @@ test "a stolen card's decisions and profiles" with scenarios {
     Old and new agreed on the 8 made before any report on their card.
     1 later decision changed: 1 now declined, 0 now approved.
     """
-  with_tool(() => {
-    expect run_command("compare stolen.csv --profiles") == CommandResult { stdout: expected + "\n" }
-  })
-}
-
-// Eight purchases of 40.00 at shop 1, whose ids are the card's number and one more digit.
-fn usual_rows(card: Int) -> Text {
-  List.filled_by(8, n => "purchase,{card}{n},{card},1,40.00\n").join("")
+  expect_output("compare stolen.csv --profiles", "", expected)
 }
 
 test "every kind of revision is printed, under its own card's report" with scenarios {
   rows = """
-    purchase,100,1,1,50.00
-    purchase,200,2,1,30.00
-    purchase,101,1,1,20.00
+    purchase,100,1,10,50.00
+    purchase,200,2,10,30.00
+    purchase,101,1,10,20.00
     purchase,201,2,66,40.00
     purchase,102,1,8,71.00
     purchase,202,2,66,69.00
@@ -53,13 +39,13 @@ test "every kind of revision is printed, under its own card's report" with scena
     purchase,103,1,9,69.00
     """
   expected = """
-    fraud    #101 on card 1 (20.00 at shop 1)
+    fraud    #101 on card 1 (20.00 at shop 10)
                without it, #102 (71.00 at shop 8) would have been approved, but its decline stands
     fraud    #201 on card 2 (40.00 at shop 66)
                without it, #202 (69.00 at shop 66) would have been declined, so it's unlearned too
-    fraud    #100 on card 1 (50.00 at shop 1)
+    fraud    #100 on card 1 (50.00 at shop 10)
                without it, #102 (71.00 at shop 8) would have been declined after all
-    fraud    #200 on card 2 (30.00 at shop 1)
+    fraud    #200 on card 2 (30.00 at shop 10)
                without it, #202 (69.00 at shop 66) would have been approved after all, so it's learned again
     fraud    #102 on card 1 (71.00 at shop 8)
     changed  #103 on card 1 (69.00 at shop 9): old declined (score 615), new approved (score 590)
@@ -67,10 +53,8 @@ test "every kind of revision is printed, under its own card's report" with scena
     Old and new agreed on the 22 made before any report on their card.
     1 later decision changed: 0 now declined, 1 now approved.
     """
-  with_tool(() => {
-    expect run_command("compare", input: header + usual_rows(1) + usual_rows(2) + rows + "\n")
-      == CommandResult { stdout: expected + "\n" }
-  })
+  usual = usual_rows(8) + usual_rows(8, card_number: 2, first_id: 11)
+  expect_output("compare", header + usual + rows, expected)
 }
 
 test "the demo is a comparison of the invented events, and has changes to show" with scenarios {
@@ -105,24 +89,24 @@ test "each card's own profiles are printed, in the order of the cards' numbers" 
   })
 }
 
+test "a file that's missing is refused" with scenarios {
+  expect_result("compare x", "", refused("\"x\": no such file or folder"))
+}
+
 test "bad input is refused with its line" with scenarios {
-  with_tool(() => {
-    expect run_command("compare x") == refused("\"x\": no such file or folder")
-    expect run_command("compare", input: header + "fraud,4,,,\n")
-      == refused("line 2: there's no earlier purchase #4 to report")
-    expect run_command("compare", input: header + "genuine,4,,,\n")
-      == refused("line 2: there's no earlier purchase #4 to confirm")
-    expect run_command("compare", input: header + "purchase,4,1,1,5\npurchase,4,2,1,5\n")
-      == refused("line 3: there's already a purchase #4")
-    expect run_command("compare", input: header + "purchase,4,1,1,0\n")
-      == refused("line 2: an amount must be from 0.01 to 9999999999.99")
-  })
+  (rows, message) = each(
+    ("fraud,4,,,\n", "line 2: there's no earlier purchase #4 to report"),
+    ("genuine,4,,,\n", "line 2: there's no earlier purchase #4 to confirm"),
+    ("purchase,4,1,1,5\npurchase,4,2,1,5\n", "line 3: there's already a purchase #4"),
+    ("purchase,4,1,1,0\n", "line 2: an amount must be from 0.01 to 9999999999.99"),
+  )
+  expect_result("compare", header + rows, refused(message))
 }
 
 test "a disagreement before any report stops the run with exit code 1" {
   Legacy.score.answer_next(Assessment { score: 700, decision: :declined })
   var shadow = Shadow()
-  first = events.decode(stolen_card.utf8_lossy()).events[0].event
+  first = events.decode(stolen_card).events[0].event
   message = "old and new disagree before any report: #1 on card 1 (38.00 at shop 10): "
     + "old approved (score 0), new declined (score 700)"
   expect apply(edit shadow, first) fails Failure { exit_code: 1, message: said } and said == message
@@ -132,10 +116,8 @@ test "different profiles end the tool with 1, and no summary" with scenarios {
   LegacyCard.profile.answer_next(Profile {})
   message = "old and new disagree before any report: "
     + "their profiles differ after #1 on card 1 (38.00 at shop 10)"
-  with_tool(() => {
-    expect run_command("compare stolen.csv")
-      == CommandResult { exit_code: 1, stderr: "unlearn: {message}\n" }
-  })
+  stopped = CommandResult { exit_code: 1, stderr: "unlearn: {message}\n" }
+  expect_result("compare stolen.csv", "", stopped)
 }
 
 test "a disagreement ends the demo with 1 too" with scenarios {
@@ -152,18 +134,6 @@ test "a reader that goes away ends the tool with 141" with scenarios {
     process = start_command("compare stolen.csv")
     process.close_output()
     expect process.wait_for_exit(1m) == 141
-  })
-}
-
-// The header and this many rows of the stolen card's file.
-fn stolen_card_up_to(rows: Size) -> Text {
-  stolen_card.utf8_lossy().lines()[..1 + rows].join("\n") + "\n"
-}
-
-// The input and the output each get their last line ending here.
-fn expect_output(command: Str, input: Str, expected: Str) {
-  with_tool(() => {
-    expect run_command(command, input: "{input}\n") == CommandResult { stdout: "{expected}\n" }
   })
 }
 
@@ -213,10 +183,8 @@ test "a withdrawn report can be made again" with scenarios {
 
 test "a detailed genuine row is refused before anything runs" with scenarios {
   rows = "purchase,1,1,10,40.00\nfraud,1,,,\ngenuine,1,1,10,40.00\n"
-  with_tool(() => {
-    expect run_command("compare", input: header + rows)
-      == refused("line 4: a genuine row takes only the id of its purchase")
-  })
+  stopped = refused("line 4: a genuine row takes only the id of its purchase")
+  expect_result("compare", header + rows, stopped)
 }
 
 test "the tally goes by a ruling that comes after the changed decision" with scenarios {
@@ -269,11 +237,6 @@ test "a withdrawn report lists what it revises, and the changed decision stays o
 test "a genuine purchase that was declined stays unlearned, and a tally of zeros is printed"
     with scenarios {
   rows = """
-    purchase,1,1,10,40.00
-    purchase,2,1,10,40.00
-    purchase,3,1,10,40.00
-    purchase,4,1,10,40.00
-    purchase,5,1,10,40.00
     purchase,6,1,77,90.00
     genuine,6,,,
     purchase,7,1,77,75.00
@@ -293,21 +256,15 @@ test "a genuine purchase that was declined stays unlearned, and a tally of zeros
     now declined: 0 fraud (0.00), 0 genuine (0.00), 0 open (0.00)
     now approved: 0 fraud (0.00), 0 genuine (0.00), 0 open (0.00)
     """
-  expect_output("compare --profiles --tally", header + rows, expected)
+  expect_output("compare --profiles --tally", header + usual_rows(5) + rows, expected)
 }
 
 test "the tally lists the largest amounts first, across cards, and ties as they arrived"
     with scenarios {
+  usual = usual_rows(5)
+    + usual_rows(4, card_number: 2, first_id: 11)
+    + usual_rows(4, card_number: 3, first_id: 31)
   rows = """
-    purchase,1,1,10,40.00
-    purchase,2,1,10,40.00
-    purchase,3,1,10,40.00
-    purchase,4,1,10,40.00
-    purchase,5,1,10,40.00
-    purchase,11,2,10,40.00
-    purchase,12,2,10,40.00
-    purchase,13,2,10,40.00
-    purchase,14,2,10,40.00
     purchase,6,1,666,55.00
     purchase,15,2,66,30.00
     purchase,7,1,666,95.00
@@ -319,10 +276,6 @@ test "the tally lists the largest amounts first, across cards, and ties as they 
     purchase,9,1,666,100.00
     fraud,8,,,
     genuine,9,,,
-    purchase,31,3,10,40.00
-    purchase,32,3,10,40.00
-    purchase,33,3,10,40.00
-    purchase,34,3,10,40.00
     purchase,35,3,66,30.00
     fraud,35,,,
     purchase,36,3,13,500.00
@@ -352,17 +305,16 @@ test "the tally lists the largest amounts first, across cards, and ties as they 
     open     #16 on card 2 (120.00 at shop 12): now approved
     open     #7 on card 1 (95.00 at shop 666): unlearned
     """
-  expect_output("compare --tally", header + rows, expected)
+  expect_output("compare --tally", header + usual + rows, expected)
 }
 
 test "a run that stops prints no tally" with scenarios {
   rows = "purchase,1,1,10,40.00\ngenuine,1,,,\ngenuine,2,,,\npurchase,2,1,10,40.00\n"
-  with_tool(() => {
-    expect run_command("compare --tally", input: header + rows) == CommandResult {
-      ..refused("line 4: there's no earlier purchase #2 to confirm"),
-      stdout: "genuine  #1 on card 1 (40.00 at shop 10)\n",
-    }
-  })
+  stopped = refused(
+    "line 4: there's no earlier purchase #2 to confirm",
+    stdout: "genuine  #1 on card 1 (40.00 at shop 10)\n",
+  )
+  expect_result("compare --tally", header + rows, stopped)
 }
 
 test "a successor isn't back in its warm-up" with scenarios {
@@ -462,7 +414,7 @@ test "a report on a successor leaves the profile that it took over" with scenari
   expect_output("compare --profiles", stolen_card_up_to(5) + rows, expected)
 }
 
-const reissued_once = header + "purchase,1,1,10,40.00\nreissue,1,2,,\n"
+const reissued_once = header + usual_rows(1) + "reissue,1,2,,\n"
 
 test "a purchase on a closed number isn't learned or counted" with scenarios {
   expected = """
@@ -484,17 +436,13 @@ test "a number that can't be used stops the run at its line" with scenarios {
     ("reissue,2,1,,", "card 1 has already been used, so it can't be a successor"),
     ("reissue,2,2,,", "card 2 has already been used, so it can't be a successor"),
   )
-  with_tool(() => {
-    expect run_command("compare --profiles", input: "{reissued_once}{row}\n")
-      == CommandResult { ..refused("line 4: {message}"), stdout: "reissue  card 1 as card 2\n" }
-  })
+  stopped = refused("line 4: {message}", stdout: "reissue  card 1 as card 2\n")
+  expect_result("compare --profiles", "{reissued_once}{row}\n", stopped)
 }
 
 test "a malformed reissue is refused before anything runs" with scenarios {
-  with_tool(() => {
-    expect run_command("compare --profiles", input: reissued_once + "reissue,2,3,10,\n")
-      == refused("line 4: a reissue takes just the closed number and its successor")
-  })
+  stopped = refused("line 4: a reissue takes just the closed number and its successor")
+  expect_result("compare --profiles", reissued_once + "reissue,2,3,10,\n", stopped)
 }
 
 test "a late ruling on a closed number reaches its successors, and names the number it was made on"
@@ -540,8 +488,6 @@ test "a successor's profiles are listed in the order of its own number" with sce
   })
 }
 
-const five_usual = header + List.filled_by(5, n => "purchase,{n + 1},1,10,40.00\n").join("")
-
 test "an attempt on a closed number is turned away, and the run goes on" with scenarios {
   rows = """
     reissue,1,2,,
@@ -562,7 +508,7 @@ test "an attempt on a closed number is turned away, and the run goes on" with sc
     now declined: 0 fraud (0.00), 0 genuine (0.00), 0 open (0.00)
     now approved: 0 fraud (0.00), 0 genuine (0.00), 0 open (0.00)
     """
-  expect_output("compare --profiles --tally", five_usual + rows, expected)
+  expect_output("compare --profiles --tally", header + usual_rows(5) + rows, expected)
 }
 
 test "a ruling on an attempt that was turned away does nothing" with scenarios {
@@ -587,18 +533,17 @@ test "a ruling on an attempt that was turned away does nothing" with scenarios {
     Old and new agreed on the 6 made before any report on their card.
     0 later decisions changed: 0 now declined, 0 now approved.
     """
-  expect_output("compare --profiles", five_usual + rows, expected)
+  expect_output("compare --profiles", header + usual_rows(5) + rows, expected)
 }
 
 test "an attempt can't share its id with a purchase or another attempt" with scenarios {
   (id, number) = each((1, 1), (2, 1), (2, 2))
   rows = "purchase,2,1,666,50.00\npurchase,{id},{number},10,40.00\n"
-  with_tool(() => {
-    expect run_command("compare", input: reissued_once + rows) == CommandResult {
-      ..refused("line 5: there's already a purchase #{id}"),
-      stdout: "reissue  card 1 as card 2\nclosed   #2 on card 1 (50.00 at shop 666)\n",
-    }
-  })
+  stopped = refused(
+    "line 5: there's already a purchase #{id}",
+    stdout: "reissue  card 1 as card 2\nclosed   #2 on card 1 (50.00 at shop 666)\n",
+  )
+  expect_result("compare", reissued_once + rows, stopped)
 }
 
 fn any_ruling(edit rng: random.Rng) -> Str {
@@ -664,19 +609,15 @@ test "two ditto marks are read as one note, with a warning" with scenarios {
     Old and new agreed on the 2 made before any report on their card.
     0 later decisions changed: 0 now declined, 0 now approved.
     """
-  with_tool(() => {
-    expect run_command("compare", input: rows + "\n")
-      == CommandResult { stdout: expected + "\n", stderr: several_lines_warning(3, 3) }
-  })
+  warned = CommandResult { stdout: expected + "\n", stderr: several_lines_warning(3, 3) }
+  expect_result("compare", rows + "\n", warned)
 }
 
 test "a warning comes before the error that a hidden row leads to" with scenarios {
   rows = "event,id,card,shop,amount,note\npurchase,1,1,10,4,\"\npurchase,2,1,10,4,\"\nfraud,2,,,,\n"
   stopped = refused("line 4: there's no earlier purchase #2 to report")
-  with_tool(() => {
-    expect run_command("compare", input: rows)
-      == CommandResult { ..stopped, stderr: several_lines_warning(2, 2) + stopped.stderr }
-  })
+  warned = CommandResult { ..stopped, stderr: several_lines_warning(2, 2) + stopped.stderr }
+  expect_result("compare", rows, warned)
 }
 
 // Some ways to write a note, and how many line breaks each has. A CR alone isn't one.
@@ -741,10 +682,8 @@ test "a file that's cut inside an amount is read as it stands, with a warning" w
     Old and new agreed on the 8 made before any report on their card.
     0 later decisions changed: 0 now declined, 0 now approved.
     """
-  with_tool(() => {
-    expect run_command("compare", input: stolen_card_up_to(9) + "purchase,9,1,666,12")
-      == CommandResult { stdout: expected + "\n", stderr: no_ending_warning(11) }
-  })
+  warned = CommandResult { stdout: expected + "\n", stderr: no_ending_warning(11) }
+  expect_result("compare", stolen_card_up_to(9) + "purchase,9,1,666,12", warned)
 }
 
 test "a file that's cut anywhere inside a row is refused, or gets a warning" with scenarios {
@@ -778,20 +717,14 @@ test "other columns are ignored, even if their names are the same or aren't UTF-
     Old and new agreed on the 1 made before any report on their card.
     0 later decisions changed: 0 now declined, 0 now approved.
     """
-  with_tool(() => {
-    expect run_command("compare --profiles", input: file)
-      == CommandResult { stdout: expected + "\n" }
-  })
+  expect_result("compare --profiles", file, CommandResult { stdout: expected + "\n" })
 }
 
 test "one of the five columns that's named twice is refused by name" with scenarios {
   name = each("event", "id", "card", "shop", "amount")
   file = "event,id,card,shop,amount,{name}\npurchase,1,1,10,40.00,11\n"
-  with_tool(() => {
-    expect run_command("compare", input: file) == refused("line 1: two columns are named {name}")
-    expect run_command("compare", input: "\n" + file)
-      == refused("line 2: two columns are named {name}")
-  })
+  (blank_lines, line) = each(("", 1), ("\n", 2))
+  expect_result("compare", blank_lines + file, refused("line {line}: two columns are named {name}"))
 }
 
 // Nothing, one of our names with a difference, or any few bytes, which are seldom UTF-8.
@@ -817,8 +750,7 @@ test "other columns change no answer, wherever they are and whatever they're cal
     with scenarios {
   set_time_limit(120s)
   var rng = random.new(seed)
-  plain = stolen_card.utf8_lossy()
-  var rows = plain.lines().map(line => line.split(',').map(cell => copy cell.bytes))
+  var rows = stolen_card.lines().map(line => line.split(',').map(cell => copy cell.bytes))
   var name = any_other_name(edit rng)
   for _ in 0..rng.between(1, 12) {
     if rng.chance(0.7) { name = any_other_name(edit rng) }
@@ -831,6 +763,6 @@ test "other columns change no answer, wherever they are and whatever they're cal
   with_tool(() => {
     shown = run_command("compare --profiles --tally", input: file)
     expect shown.exit_code == 0
-    expect shown.stdout == run_command("compare --profiles --tally", input: plain).stdout
+    expect shown.stdout == run_command("compare --profiles --tally", input: stolen_card).stdout
   })
 }
