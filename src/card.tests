@@ -1,5 +1,6 @@
 import random
 import ./legacy { LegacyCard }
+import ./reference { legacy_after }
 
 const grocer: u64 = 1
 const thief: u64 = 66
@@ -18,13 +19,6 @@ fn card_of(purchases: [Purchase]) -> Card {
 }
 
 fn settled_card() -> Card { card_of(List.filled(8, groceries)) }
-
-// The model: the C module, which has no checkpoints, is shown only these purchases.
-fn legacy_profile_of(purchases: [Purchase]) -> Profile {
-  var card = LegacyCard.open()
-  for purchase in purchases { _ = card.authorize(purchase) }
-  card.profile()
-}
 
 test "a purchase can't vouch for itself" {
   var card = settled_card()
@@ -48,10 +42,10 @@ test "fraud is unlearned wherever it lies among the checkpoints" {
     List.filled_by(position + later_count, i => Purchase { shop: u64(i % 15), cents: 40_00 + i })
   var card =
     card_of(honest[..position] + [Purchase { shop: thief, cents: 55_00 }] + honest[position..])
-  expect card.profile != legacy_profile_of(honest)
+  expect card.profile != legacy_after(honest).profile()
 
   _ = card.rule(position, :fraud)
-  expect card.profile == legacy_profile_of(honest)
+  expect card.profile == legacy_after(honest).profile()
 }
 
 test "a purchase that only the fraud let through is unlearned with it" {
@@ -108,11 +102,11 @@ test "after any mix of purchases and reports, it's as if the fraud had never hap
       fraud = rng.between(0, position)
       _ = card.rule(fraud, :fraud)
       standing.retain(((at, _)) => at != fraud)
-      expect card.profile == legacy_profile_of(standing.map(((_, kept)) => kept))
+      expect card.profile == legacy_after(standing.map(((_, kept)) => kept)).profile()
     }
   }
 
-  expect card.profile == legacy_profile_of(standing.map(((_, kept)) => kept))
+  expect card.profile == legacy_after(standing.map(((_, kept)) => kept)).profile()
 }
 
 test "a report's revisions are just the purchases that the C module would now decide differently" (
@@ -178,9 +172,9 @@ test "each ruling overturns the other, wherever it lies among the checkpoints" {
   var card = card_of(purchases)
   for _ in 0..3 {
     _ = card.rule(position, :fraud)
-    expect card.profile == legacy_profile_of(purchases[..position] + purchases[position + 1..])
+    expect card.profile == legacy_after(purchases[..position] + purchases[position + 1..]).profile()
     _ = card.rule(position, :genuine)
-    expect card.profile == legacy_profile_of(purchases)
+    expect card.profile == legacy_after(purchases).profile()
   }
 }
 

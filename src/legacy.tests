@@ -1,14 +1,13 @@
 // These tests call the real C module. Their numbers were worked out by hand.
 import random
 import ./profile { Cents, Slot, Weight }
+import ./reference { legacy_after }
 
 const grocer: u64 = 1
 const stranger: u64 = 99
 
-fn card_after(count: Int, cents: Cents) -> LegacyCard {
-  var card = LegacyCard.open()
-  for _ in 0..count { _ = card.authorize(Purchase { shop: grocer, cents }) }
-  card
+fn card_after(count: Size, cents: Cents) -> LegacyCard {
+  legacy_after(List.filled(count, Purchase { shop: grocer, cents }))
 }
 
 test "a new card has an empty profile" { expect LegacyCard.open().profile() == Profile {} }

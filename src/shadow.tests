@@ -1,6 +1,7 @@
 import random
 import ./legacy { Decision, Legacy }
 import ./profile { Cents, Profile }
+import ./reference { legacy_after }
 
 fn buy(id: u64, card: u64, shop: u64, cents: Cents) -> Event {
   :purchase(Sale { id, card, purchase: Purchase { shop, cents } })
@@ -50,14 +51,8 @@ test "a repeated report is ignored, and a repeated or unknown purchase is refuse
   expect shadow.totals == totals
 }
 
-// The model: a new card in the C module, which is shown only this card's sales from the list.
-fn legacy_card_of(card: u64, sales: [Sale]) -> LegacyCard {
-  var legacy = LegacyCard.open()
-  for sale in sales {
-    if sale.card == card { _ = legacy.authorize(sale.purchase) }
-  }
-
-  legacy
+fn purchases_on(card: u64, sales: [Sale]) -> List<Purchase> {
+  sales.filter(sale => sale.card == card).map(sale => sale.purchase)
 }
 
 test "lists just the decisions that differ, with the cards kept apart" (seed: u32) {
@@ -68,8 +63,8 @@ test "lists just the decisions that differ, with the cards kept apart" (seed: u3
     cents = if rng.chance(0.3) { rng.between(50_00, 150_00) } else { rng.between(30_00, 50_00) }
     purchase = Purchase { shop: u64(rng.below(6)), cents }
     sale = Sale { id: u64(id), card: u64(rng.below(3)), purchase }
-    var with_fraud = legacy_card_of(sale.card, every_sale)
-    var without_fraud = legacy_card_of(sale.card, standing)
+    var with_fraud = legacy_after(purchases_on(sale.card, every_sale))
+    var without_fraud = legacy_after(purchases_on(sale.card, standing))
     legacy = with_fraud.authorize(purchase)
     replacement = without_fraud.authorize(purchase)
 
@@ -90,7 +85,7 @@ test "lists just the decisions that differ, with the cards kept apart" (seed: u3
   }
 
   for card, pair in shadow.cards {
-    expect pair.replacement.profile == legacy_card_of(card, standing).profile()
+    expect pair.replacement.profile == legacy_after(purchases_on(card, standing)).profile()
   }
 }
 

@@ -1,10 +1,14 @@
+// A slow model of the whole program: purchases, rulings, reissues, attempts and the tally. It keeps
+// only a fact for each purchase, in order of arrival, and works out the rest from the start each
+// time. Keep it apart from the code that it checks.
 import random
-import ./legacy { Decision, Legacy, LegacyCard }
+import ./legacy { Decision, Legacy }
+import ./card { Ruling }
 import ./profile { Profile, Purchase }
-import ./shadow { Reissue, Sale, Shadow }
+import ./reference { legacy_after }
+import ./shadow { Reissue, Sale, Shadow, Standing }
+import ./tally { Split, Subtotal, Tally }
 
-// A slow model of rulings, reissues and the tally. It keeps only these facts, in order of arrival,
-// and works out the rest from the start each time.
 data Fact {
   sale: Sale,
   card: u64,  // The number that has taken this purchase over, or else the one it was made on.
@@ -35,10 +39,8 @@ fn model_of(card: u64, facts: [Fact]) -> Model {
   model
 }
 
-fn legacy_of(card: u64, facts: [Fact]) -> LegacyCard {
-  var legacy = LegacyCard.open()
-  for fact in facts.filter(fact => fact.card == card) { _ = legacy.authorize(fact.sale.purchase) }
-  legacy
+fn purchases_on(card: u64, facts: [Fact]) -> List<Purchase> {
+  facts.filter(fact => fact.card == card).map(fact => fact.sale.purchase)
 }
 
 // The old and the new profile of the card that has this number now.
@@ -51,7 +53,7 @@ fn profiles_of(card: u64, shadow: Shadow) -> (Profile, Profile) {
 }
 
 fn buy_in_both(edit shadow: Shadow, edit facts: List<Fact>, sale: Sale) {
-  var legacy = legacy_of(sale.card, facts)
+  var legacy = legacy_after(purchases_on(sale.card, facts))
   by_old = legacy.authorize(sale.purchase).decision
   by_new = Legacy.score(model_of(sale.card, facts).profile, sale.purchase).decision
   expect (shadow.apply(:purchase(sale)) is some(:changed(_))) == (by_old != by_new)
@@ -60,7 +62,8 @@ fn buy_in_both(edit shadow: Shadow, edit facts: List<Fact>, sale: Sale) {
 }
 
 fn reissue_in_both(edit shadow: Shadow, edit facts: List<Fact>, reissue: Reissue) {
-  expected = (legacy_of(reissue.closed, facts).profile(), model_of(reissue.closed, facts).profile)
+  legacy = legacy_after(purchases_on(reissue.closed, facts))
+  expected = (legacy.profile(), model_of(reissue.closed, facts).profile)
   expect shadow.apply(:reissue(reissue)) is some(:reissued(_))
   expect profiles_of(reissue.successor, shadow) == expected
   for edit fact in facts {
@@ -159,5 +162,5 @@ test "any mix of purchases, rulings and reissues agrees with the model" (seed: u
   expect shadow.totals.required_to_agree == facts.count(fact => fact.had_to_agree)
   expect shadow.totals.frauds == facts.count(fact => fact.ruling == :fraud)
   expect shadow.totals.genuine == facts.count(fact => fact.ruling == :genuine)
-  expect of(shadow.standings()) == model_tally(facts, cards, amounts)
+  expect tally.of(shadow.standings()) == model_tally(facts, cards, amounts)
 }
