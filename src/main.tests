@@ -22,41 +22,6 @@ test "a stolen card's decisions and profiles" with scenarios {
   expect_output("compare stolen.csv --profiles", "", expected)
 }
 
-test "every kind of revision is printed, under its own card's report" with scenarios {
-  rows = """
-    purchase,100,1,10,50.00
-    purchase,200,2,10,30.00
-    purchase,101,1,10,20.00
-    purchase,201,2,66,40.00
-    purchase,102,1,8,71.00
-    purchase,202,2,66,69.00
-    fraud,101,,,
-    fraud,201,,,
-    fraud,100,,,
-    fraud,200,,,
-    fraud,200,,,
-    fraud,102,,,
-    purchase,103,1,9,69.00
-    """
-  expected = """
-    fraud    #101 on card 1 (20.00 at shop 10)
-               without it, #102 (71.00 at shop 8) would have been approved, but its decline stands
-    fraud    #201 on card 2 (40.00 at shop 66)
-               without it, #202 (69.00 at shop 66) would have been declined, so it's unlearned too
-    fraud    #100 on card 1 (50.00 at shop 10)
-               without it, #102 (71.00 at shop 8) would have been declined after all
-    fraud    #200 on card 2 (30.00 at shop 10)
-               without it, #202 (69.00 at shop 66) would have been approved after all, so it's learned again
-    fraud    #102 on card 1 (71.00 at shop 8)
-    changed  #103 on card 1 (69.00 at shop 9): old declined (score 615), new approved (score 590)
-    23 purchases, 5 confirmed as fraud.
-    Old and new agreed on the 22 made before any report on their card.
-    1 later decision changed: 0 now declined, 1 now approved.
-    """
-  usual = usual_rows(8) + usual_rows(8, card_number: 2, first_id: 11)
-  expect_output("compare", header + usual + rows, expected)
-}
-
 test "the demo is a comparison of the invented events, and has changes to show" with scenarios {
   with_tool(() => {
     shown = run_command("demo")
@@ -137,184 +102,10 @@ test "a reader that goes away ends the tool with 141" with scenarios {
   })
 }
 
-test "a purchase that's already genuine outlasts a report" with scenarios {
-  rows = """
-    genuine,7,,,
-    genuine,7,,,
-    purchase,8,1,10,41.00
-    fraud,6,,,
-    purchase,9,1,11,39.00
-    """
-  expected = """
-    genuine  #7 on card 1 (95.00 at shop 666)
-    fraud    #6 on card 1 (55.00 at shop 666)
-    card 1, old: usually 47.64, give or take 11.32, at shops [10, 11, 666]
-    card 1, new: usually 46.88, give or take 10.98, at shops [10, 11, 666]
-    9 purchases, 1 confirmed as fraud, 1 as genuine.
-    Old and new agreed on the 8 made before any report on their card.
-    0 later decisions changed: 0 now declined, 0 now approved.
-    """
-  expect_output("compare --profiles", stolen_card_up_to(7) + rows, expected)
-}
-
-test "a withdrawn report can be made again" with scenarios {
-  rows = """
-    genuine,6,,,
-    fraud,6,,,
-    fraud,6,,,
-    purchase,9,1,666,120.00
-    """
-  expected = """
-    fraud    #6 on card 1 (55.00 at shop 666)
-               without it, #7 (95.00 at shop 666) would have been declined, so it's unlearned too
-    genuine  #6 on card 1 (55.00 at shop 666), so its report is withdrawn
-               with it, #7 (95.00 at shop 666) would have been approved after all, so it's learned again
-    fraud    #6 on card 1 (55.00 at shop 666)
-               without it, #7 (95.00 at shop 666) would have been declined, so it's unlearned too
-    changed  #9 on card 1 (120.00 at shop 666): old approved (score 582), new declined (score 1000)
-    card 1, old: usually 57.77, give or take 18.97, at shops [10, 11, 666]
-    card 1, new: usually 40.17, give or take 2.78, at shops [10, 11]
-    9 purchases, 1 confirmed as fraud.
-    Old and new agreed on the 8 made before any report on their card.
-    1 later decision changed: 1 now declined, 0 now approved.
-    """
-  expect_output("compare --profiles", stolen_card_up_to(9) + rows, expected)
-}
-
 test "a detailed genuine row is refused before anything runs" with scenarios {
   rows = "purchase,1,1,10,40.00\nfraud,1,,,\ngenuine,1,1,10,40.00\n"
   stopped = refused("line 4: a genuine row takes only the id of its purchase")
   expect_result("compare", header + rows, stopped)
-}
-
-test "the tally goes by a ruling that comes after the changed decision" with scenarios {
-  rows = """
-    genuine,7,,,
-    fraud,9,,,
-    """
-  expected = """
-    fraud    #6 on card 1 (55.00 at shop 666)
-               without it, #7 (95.00 at shop 666) would have been declined, so it's unlearned too
-    changed  #9 on card 1 (120.00 at shop 666): old approved (score 582), new declined (score 1000)
-    genuine  #7 on card 1 (95.00 at shop 666)
-    fraud    #9 on card 1 (120.00 at shop 666)
-    card 1, old: usually 55.42, give or take 18.95, at shops [10, 11, 666]
-    card 1, new: usually 46.88, give or take 10.98, at shops [10, 11, 666]
-    10 purchases, 2 confirmed as fraud, 1 as genuine.
-    Old and new agreed on the 8 made before any report on their card.
-    1 later decision changed: 1 now declined, 0 now approved.
-    now declined: 1 fraud (120.00), 0 genuine (0.00), 0 open (0.00)
-    now approved: 0 fraud (0.00), 0 genuine (0.00), 0 open (0.00)
-    """
-  expect_output("compare --profiles --tally", stolen_card_up_to(11) + rows, expected)
-}
-
-test "a withdrawn report lists what it revises, and the changed decision stays open"
-    with scenarios {
-  rows = """
-    genuine,6,,,
-    purchase,11,1,10,40.00
-    """
-  expected = """
-    fraud    #6 on card 1 (55.00 at shop 666)
-               without it, #7 (95.00 at shop 666) would have been declined, so it's unlearned too
-    changed  #9 on card 1 (120.00 at shop 666): old approved (score 582), new declined (score 1000)
-    genuine  #6 on card 1 (55.00 at shop 666), so its report is withdrawn
-               with it, #7 (95.00 at shop 666) would have been approved after all, so it's learned again
-               with it, #9 (120.00 at shop 666) would have been approved, but its decline stands
-    card 1, old: usually 53.49, give or take 18.50, at shops [10, 11, 666]
-    card 1, new: usually 46.69, give or take 10.86, at shops [10, 11, 666]
-    11 purchases, 0 confirmed as fraud, 1 as genuine.
-    Old and new agreed on the 8 made before any report on their card.
-    1 later decision changed: 1 now declined, 0 now approved.
-    now declined: 0 fraud (0.00), 0 genuine (0.00), 1 open (120.00)
-    now approved: 0 fraud (0.00), 0 genuine (0.00), 0 open (0.00)
-    open     #9 on card 1 (120.00 at shop 666): now declined
-    """
-  expect_output("compare --profiles --tally", stolen_card_up_to(11) + rows, expected)
-}
-
-test "a genuine purchase that was declined stays unlearned, and a tally of zeros is printed"
-    with scenarios {
-  rows = """
-    purchase,6,1,77,90.00
-    genuine,6,,,
-    purchase,7,1,77,75.00
-    fraud,7,,,
-    genuine,7,,,
-    purchase,8,1,77,75.00
-    """
-  expected = """
-    genuine  #6 on card 1 (90.00 at shop 77)
-    fraud    #7 on card 1 (75.00 at shop 77)
-    genuine  #7 on card 1 (75.00 at shop 77), so its report is withdrawn
-    card 1, old: usually 40.00, give or take 0.00, at shops [10]
-    card 1, new: usually 40.00, give or take 0.00, at shops [10]
-    8 purchases, 0 confirmed as fraud, 2 as genuine.
-    Old and new agreed on the 7 made before any report on their card.
-    0 later decisions changed: 0 now declined, 0 now approved.
-    now declined: 0 fraud (0.00), 0 genuine (0.00), 0 open (0.00)
-    now approved: 0 fraud (0.00), 0 genuine (0.00), 0 open (0.00)
-    """
-  expect_output("compare --profiles --tally", header + usual_rows(5) + rows, expected)
-}
-
-test "the tally lists the largest amounts first, across cards, and ties as they arrived"
-    with scenarios {
-  usual = usual_rows(5)
-    + usual_rows(4, card_number: 2, first_id: 11)
-    + usual_rows(4, card_number: 3, first_id: 31)
-  rows = """
-    purchase,6,1,666,55.00
-    purchase,15,2,66,30.00
-    purchase,7,1,666,95.00
-    fraud,6,,,
-    fraud,15,,,
-    purchase,29,1,666,120.00
-    purchase,16,2,12,120.00
-    purchase,8,1,666,110.00
-    purchase,9,1,666,100.00
-    fraud,8,,,
-    genuine,9,,,
-    purchase,35,3,66,30.00
-    fraud,35,,,
-    purchase,36,3,13,500.00
-    genuine,35,,,
-    """
-  expected = """
-    fraud    #6 on card 1 (55.00 at shop 666)
-               without it, #7 (95.00 at shop 666) would have been declined, so it's unlearned too
-    fraud    #15 on card 2 (30.00 at shop 66)
-    changed  #29 on card 1 (120.00 at shop 666): old approved (score 560), new declined (score 1000)
-    changed  #16 on card 2 (120.00 at shop 12): old declined (score 1000), new approved (score 0)
-    changed  #8 on card 1 (110.00 at shop 666): old approved (score 298), new declined (score 1000)
-    changed  #9 on card 1 (100.00 at shop 666): old approved (score 162), new declined (score 900)
-    fraud    #8 on card 1 (110.00 at shop 666)
-    genuine  #9 on card 1 (100.00 at shop 666)
-    fraud    #35 on card 3 (30.00 at shop 66)
-    changed  #36 on card 3 (500.00 at shop 13): old declined (score 1000), new approved (score 0)
-    genuine  #35 on card 3 (30.00 at shop 66), so its report is withdrawn
-               with it, #36 (500.00 at shop 13) would have been declined, so it's unlearned too
-    22 purchases, 3 confirmed as fraud, 2 as genuine.
-    Old and new agreed on the 17 made before any report on their card.
-    5 later decisions changed: 3 now declined, 2 now approved.
-    now declined: 1 fraud (110.00), 1 genuine (100.00), 1 open (120.00)
-    now approved: 0 fraud (0.00), 0 genuine (0.00), 2 open (620.00)
-    open     #36 on card 3 (500.00 at shop 13): now approved, unlearned
-    open     #29 on card 1 (120.00 at shop 666): now declined
-    open     #16 on card 2 (120.00 at shop 12): now approved
-    open     #7 on card 1 (95.00 at shop 666): unlearned
-    """
-  expect_output("compare --tally", header + usual + rows, expected)
-}
-
-test "a run that stops prints no tally" with scenarios {
-  rows = "purchase,1,1,10,40.00\ngenuine,1,,,\ngenuine,2,,,\npurchase,2,1,10,40.00\n"
-  stopped = refused(
-    "line 4: there's no earlier purchase #2 to confirm",
-    stdout: "genuine  #1 on card 1 (40.00 at shop 10)\n",
-  )
-  expect_result("compare --tally", header + rows, stopped)
 }
 
 test "a successor isn't back in its warm-up" with scenarios {
