@@ -17,6 +17,9 @@ pub fn usual_rows(count: Size, card_number: Int = 1, first_id: Int = 1) -> Text 
   List.filled_by(count, n => "purchase,{first_id + n},{card_number},10,40.00\n").join("")
 }
 
+// Card 1 makes one purchase, and is then closed for card 2. The next row is on line 4.
+pub const reissued_once = header + usual_rows(1) + "reissue,1,2,,\n"
+
 // For a test that compares several runs, or looks at only part of what's printed.
 pub fn with_tool(scene: fn()) {
   scenarios.run(main.main, autostart: false, files: [("stolen.csv", stolen_card)], scene)

@@ -108,280 +108,6 @@ test "a detailed genuine row is refused before anything runs" with scenarios {
   expect_result("compare", header + rows, stopped)
 }
 
-test "a successor isn't back in its warm-up" with scenarios {
-  rows = """
-    reissue,1,2,,
-    purchase,6,2,666,5000.00
-    purchase,7,2,10,41.00
-    """
-  expected = """
-    reissue  card 1 as card 2
-    card 2, old: usually 40.17, give or take 2.78, at shops [10, 11]
-    card 2, new: usually 40.17, give or take 2.78, at shops [10, 11]
-    7 purchases, 0 confirmed as fraud.
-    Old and new agreed on the 7 made before any report on their card.
-    0 later decisions changed: 0 now declined, 0 now approved.
-    """
-  expect_output("compare --profiles", stolen_card_up_to(5) + rows, expected)
-}
-
-test "a successor takes over each system's own profile, and the report" with scenarios {
-  rows = """
-    reissue,1,2,,
-    purchase,11,2,666,130.00
-    purchase,12,2,10,44.00
-    """
-  expected = """
-    fraud    #6 on card 1 (55.00 at shop 666)
-               without it, #7 (95.00 at shop 666) would have been declined, so it's unlearned too
-    changed  #9 on card 1 (120.00 at shop 666): old approved (score 582), new declined (score 1000)
-    reissue  card 1 as card 2
-    changed  #11 on card 2 (130.00 at shop 666): old approved (score 393), new declined (score 1000)
-    card 2, old: usually 62.15, give or take 25.26, at shops [10, 11, 666]
-    card 2, new: usually 40.50, give or take 2.73, at shops [10, 11]
-    12 purchases, 1 confirmed as fraud.
-    Old and new agreed on the 8 made before any report on their card.
-    2 later decisions changed: 2 now declined, 0 now approved.
-    now declined: 0 fraud (0.00), 0 genuine (0.00), 2 open (250.00)
-    now approved: 0 fraud (0.00), 0 genuine (0.00), 0 open (0.00)
-    open     #11 on card 2 (130.00 at shop 666): now declined
-    open     #9 on card 1 (120.00 at shop 666): now declined
-    open     #7 on card 1 (95.00 at shop 666): unlearned
-    """
-  expect_output("compare --profiles --tally", stolen_card_up_to(11) + rows, expected)
-}
-
-test "a warm-up goes on through several reissues, and only the numbers in use are shown"
-    with scenarios {
-  rows = """
-    purchase,1,7,10,40.00
-    purchase,2,7,10,40.00
-    purchase,3,5,20,12.50
-    reissue,7,3,,
-    purchase,4,3,10,40.00
-    purchase,5,3,10,40.00
-    reissue,3,8,,
-    reissue,8,1,,
-    purchase,6,1,11,90.00
-    purchase,7,1,12,900.00
-    reissue,5,9,,
-    """
-  expected = """
-    reissue  card 7 as card 3
-    reissue  card 3 as card 8
-    reissue  card 8 as card 1
-    reissue  card 5 as card 9
-    card 1, old: usually 50.00, give or take 10.00, at shops [10, 11]
-    card 1, new: usually 50.00, give or take 10.00, at shops [10, 11]
-    card 9, old: usually 12.50, give or take 0.00, at shops [20]
-    card 9, new: usually 12.50, give or take 0.00, at shops [20]
-    7 purchases, 0 confirmed as fraud.
-    Old and new agreed on the 7 made before any report on their card.
-    0 later decisions changed: 0 now declined, 0 now approved.
-    """
-  expect_output("compare --profiles", header + rows, expected)
-}
-
-test "a report on a successor leaves the profile that it took over" with scenarios {
-  rows = """
-    reissue,1,2,,
-    purchase,6,2,666,55.00
-    purchase,7,2,666,95.00
-    purchase,8,2,10,41.00
-    fraud,6,,,
-    purchase,9,2,666,120.00
-    """
-  expected = """
-    reissue  card 1 as card 2
-    fraud    #6 on card 2 (55.00 at shop 666)
-               without it, #7 (95.00 at shop 666) would have been declined, so it's unlearned too
-    changed  #9 on card 2 (120.00 at shop 666): old approved (score 582), new declined (score 1000)
-    card 2, old: usually 57.77, give or take 18.97, at shops [10, 11, 666]
-    card 2, new: usually 40.17, give or take 2.78, at shops [10, 11]
-    9 purchases, 1 confirmed as fraud.
-    Old and new agreed on the 8 made before any report on their card.
-    1 later decision changed: 1 now declined, 0 now approved.
-    """
-  expect_output("compare --profiles", stolen_card_up_to(5) + rows, expected)
-}
-
-const reissued_once = header + usual_rows(1) + "reissue,1,2,,\n"
-
-test "a purchase on a closed number isn't learned or counted" with scenarios {
-  expected = """
-    reissue  card 1 as card 2
-    closed   #2 on card 1 (40.00 at shop 10)
-    card 2, old: usually 40.00, give or take 0.00, at shops [10]
-    card 2, new: usually 40.00, give or take 0.00, at shops [10]
-    1 purchase, 0 confirmed as fraud.
-    Old and new agreed on the 1 made before any report on their card.
-    0 later decisions changed: 0 now declined, 0 now approved.
-    """
-  expect_output("compare --profiles", reissued_once + "purchase,2,1,10,40.00", expected)
-}
-
-test "a number that can't be used stops the run at its line" with scenarios {
-  (row, message) = each(
-    ("reissue,1,3,,", "card 1 isn't in use, so it can't be reissued"),
-    ("reissue,4,3,,", "card 4 isn't in use, so it can't be reissued"),
-    ("reissue,2,1,,", "card 1 has already been used, so it can't be a successor"),
-    ("reissue,2,2,,", "card 2 has already been used, so it can't be a successor"),
-  )
-  stopped = refused("line 4: {message}", stdout: "reissue  card 1 as card 2\n")
-  expect_result("compare --profiles", "{reissued_once}{row}\n", stopped)
-}
-
-test "a malformed reissue is refused before anything runs" with scenarios {
-  stopped = refused("line 4: a reissue takes just the closed number and its successor")
-  expect_result("compare --profiles", reissued_once + "reissue,2,3,10,\n", stopped)
-}
-
-test "a late ruling on a closed number reaches its successors, and names the number it was made on"
-    with scenarios {
-  rows = """
-    reissue,1,2,,
-    purchase,7,2,666,95.00
-    reissue,2,3,,
-    purchase,8,3,10,41.00
-    fraud,6,,,
-    purchase,9,3,666,120.00
-    reissue,3,4,,
-    genuine,9,,,
-    """
-  expected = """
-    reissue  card 1 as card 2
-    reissue  card 2 as card 3
-    fraud    #6 on card 1 (55.00 at shop 666)
-               without it, #7 (95.00 at shop 666) would have been declined, so it's unlearned too
-    changed  #9 on card 3 (120.00 at shop 666): old approved (score 582), new declined (score 1000)
-    reissue  card 3 as card 4
-    genuine  #9 on card 3 (120.00 at shop 666)
-    card 4, old: usually 57.77, give or take 18.97, at shops [10, 11, 666]
-    card 4, new: usually 40.17, give or take 2.78, at shops [10, 11]
-    9 purchases, 1 confirmed as fraud, 1 as genuine.
-    Old and new agreed on the 8 made before any report on their card.
-    1 later decision changed: 1 now declined, 0 now approved.
-    now declined: 0 fraud (0.00), 1 genuine (120.00), 0 open (0.00)
-    now approved: 0 fraud (0.00), 0 genuine (0.00), 0 open (0.00)
-    open     #7 on card 2 (95.00 at shop 666): unlearned
-    """
-  expect_output("compare --profiles --tally", stolen_card_up_to(6) + rows, expected)
-}
-
-test "a successor's profiles are listed in the order of its own number" with scenarios {
-  rows = "purchase,1,1,5,8.00\npurchase,2,9,6,3.00\nreissue,1,10,,\n"
-  with_tool(() => {
-    shown = run_command("compare --profiles", input: header + rows).stdout
-    expect shown.lines().filter(line => line.contains(", new: ")) == [
-      "card 9, new: usually 3.00, give or take 0.00, at shops [6]",
-      "card 10, new: usually 8.00, give or take 0.00, at shops [5]",
-    ]
-  })
-}
-
-test "an attempt on a closed number is turned away, and the run goes on" with scenarios {
-  rows = """
-    reissue,1,2,,
-    purchase,6,1,666,50.00
-    purchase,7,2,666,75.00
-    purchase,8,3,20,30.00
-    """
-  expected = """
-    reissue  card 1 as card 2
-    closed   #6 on card 1 (50.00 at shop 666)
-    card 2, old: usually 40.00, give or take 0.00, at shops [10]
-    card 2, new: usually 40.00, give or take 0.00, at shops [10]
-    card 3, old: usually 30.00, give or take 0.00, at shops [20]
-    card 3, new: usually 30.00, give or take 0.00, at shops [20]
-    7 purchases, 0 confirmed as fraud.
-    Old and new agreed on the 7 made before any report on their card.
-    0 later decisions changed: 0 now declined, 0 now approved.
-    now declined: 0 fraud (0.00), 0 genuine (0.00), 0 open (0.00)
-    now approved: 0 fraud (0.00), 0 genuine (0.00), 0 open (0.00)
-    """
-  expect_output("compare --profiles --tally", header + usual_rows(5) + rows, expected)
-}
-
-test "a ruling on an attempt that was turned away does nothing" with scenarios {
-  rows = """
-    reissue,1,2,,
-    reissue,2,3,,
-    purchase,6,2,666,50.00
-    purchase,7,1,10,40.00
-    fraud,6,,,
-    genuine,7,,,
-    genuine,6,,,
-    purchase,8,3,10,44.00
-    """
-  expected = """
-    reissue  card 1 as card 2
-    reissue  card 2 as card 3
-    closed   #6 on card 2 (50.00 at shop 666)
-    closed   #7 on card 1 (40.00 at shop 10)
-    card 3, old: usually 40.67, give or take 0.67, at shops [10]
-    card 3, new: usually 40.67, give or take 0.67, at shops [10]
-    6 purchases, 0 confirmed as fraud.
-    Old and new agreed on the 6 made before any report on their card.
-    0 later decisions changed: 0 now declined, 0 now approved.
-    """
-  expect_output("compare --profiles", header + usual_rows(5) + rows, expected)
-}
-
-test "an attempt can't share its id with a purchase or another attempt" with scenarios {
-  (id, number) = each((1, 1), (2, 1), (2, 2))
-  rows = "purchase,2,1,666,50.00\npurchase,{id},{number},10,40.00\n"
-  stopped = refused(
-    "line 5: there's already a purchase #{id}",
-    stdout: "reissue  card 1 as card 2\nclosed   #2 on card 1 (50.00 at shop 666)\n",
-  )
-  expect_result("compare", reissued_once + rows, stopped)
-}
-
-fn any_ruling(edit rng: random.Rng) -> Str {
-  if rng.chance(0.6) { "fraud" } else { "genuine" }
-}
-
-test "attempts on closed numbers, ruled on or not, add their own lines and change no other" (
-  seed: u32,
-) with scenarios {
-  set_time_limit(120s)
-  var rng = random.new(seed), numbers = [1, 2], closed = List<Int>(), attempts = List<Int>()
-  var clean = header + "purchase,1,1,1,40.00\npurchase,2,2,1,40.00\n"
-  var tried = copy clean, turned_away = ""
-  for id in 3..50 {
-    edit number = numbers[rng.below(2)]
-    var rows = "purchase,{id},{number},{rng.below(5)},{rng.between(1, 10) * rng.between(5, 12)}\n"
-    if rng.chance(0.2) { rows.add("{any_ruling(edit rng)},{rng.between(1, id)},,,\n") }
-    if rng.chance(0.1) {
-      rows.add("reissue,{number},{id},,\n")
-      closed.push(number)
-      number = id
-    }
-
-    clean.add(rows)
-    tried.add(rows)
-    if rng.chance(0.4) and rng.choice(closed) is some(old_number) {
-      shop = rng.below(5)
-      tried.add("purchase,{100 + id},{old_number},{shop},40.00\n")
-      attempts.push(100 + id)
-      turned_away.add("closed   #{100 + id} on card {old_number} (40.00 at shop {shop})\n")
-    }
-
-    if rng.chance(0.3) and rng.choice(attempts) is some(attempt) {
-      tried.add("{any_ruling(edit rng)},{attempt},,,\n")
-    }
-  }
-
-  with_tool(() => {
-    expected = run_command("compare --profiles --tally", input: clean)
-    shown = run_command("compare --profiles --tally", input: tried)
-    expect shown.exit_code == 0 and shown.stderr == ""
-    expect shown.stdout.lines().filter(line => line.starts_with("closed ")) == turned_away.lines()
-    expect shown.stdout.lines().filter(line => not line.starts_with("closed "))
-      == expected.stdout.lines()
-  })
-}
-
 fn several_lines_warning(line: Int, line_count: Int) -> Text {
   "unlearn: warning: line {line}: "
     + "this row takes {line_count} lines, so a stray quote may be hiding other rows\n"
