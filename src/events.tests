@@ -1,4 +1,5 @@
-const header = "event,id,card,shop,amount\n"
+import server/scenarios { CommandResult, run_command, write_file }
+import ./command { expect_result, header, refused, with_tool }
 
 fn refusal(rows: Str) -> Text {
   _ = decode(header + rows) catch e { return "{e}" }
@@ -66,4 +67,33 @@ test "input with no header isn't taken for an empty list" {
 test "a row's line counts the blank lines and line breaks in and around the header" {
   file = "\u{feff}\r\n\n\"a\nb\",event,id,card,shop,amount,\"a\nb\"\r\n\n,fraud,1,4,,,\n"
   expect decode(file) fails BadRow { line: 7, mistake: :detailed_report }
+}
+
+test "an export is read from a file, and its numbers may have leading zeros" with scenarios {
+  export = "amount,note,shop,card,id,event\r\n"
+    + "12.5,\"Smith, \"\"J\"\"\",30,002,007,purchase\r\n"
+    + "\r\n"
+    + "20,,31,10,8,purchase\r\n"
+    + "17.50,,4,2,9,purchase\r\n"
+    + ",chargeback,,,7,fraud\r\n"
+  expected = """
+    fraud    #7 on card 2 (12.50 at shop 30)
+    card 2, old: usually 15.00, give or take 2.50, at shops [4, 30]
+    card 2, new: usually 17.50, give or take 0.00, at shops [4]
+    card 10, old: usually 20.00, give or take 0.00, at shops [31]
+    card 10, new: usually 20.00, give or take 0.00, at shops [31]
+    3 purchases, 1 confirmed as fraud.
+    Old and new agreed on the 3 made before any report on their card.
+    0 later decisions changed: 0 now declined, 0 now approved.
+    """
+  with_tool(() => {
+    write_file("export.csv", export)
+    expect run_command("compare export.csv --profiles") == CommandResult { stdout: expected + "\n" }
+  })
+}
+
+test "one refund has the whole file refused, before anything runs" with scenarios {
+  rows = "purchase,1,1,10,40.00\nfraud,1,,,\npurchase,2,1,10,-40.00\n"
+  stopped = refused("line 4: an amount must be from 0.01 to 9999999999.99")
+  expect_result("compare", header + rows, stopped)
 }

@@ -32,6 +32,48 @@ test "the demo is a comparison of the invented events, and has changes to show" 
   })
 }
 
+test "a seed always invents the same events" with scenarios {
+  expected = """
+    event,id,card,shop,amount
+    purchase,1,3,44,77.33
+    purchase,2,3,44,94.15
+    purchase,3,3,85,95.49
+    purchase,4,3,43,34.29
+    purchase,5,3,107,65.23
+    purchase,6,2,60,50.11
+    purchase,7,3,80,92.13
+    purchase,8,2,77,58.10
+    """
+  expect_output("invent --seed 3 --cards 3 --purchases 8", "", expected)
+}
+
+test "a seed always gives the same demo" with scenarios {
+  expected = """
+    fraud    #56 on card 1 (178.43 at shop 9067)
+    fraud    #43 on card 1 (62.49 at shop 9067)
+               without it, #57 (231.95 at shop 9067) would have been declined, so it's unlearned too
+    fraud    #36 on card 1 (48.07 at shop 9067)
+               without it, #44 (81.23 at shop 9067) would have been declined, so it's unlearned too
+               without it, #47 (105.59 at shop 9067) would have been declined, so it's unlearned too
+               without it, #48 (137.26 at shop 9067) would have been declined, so it's unlearned too
+               without it, #65 (84.77 at shop 134) would have been declined, so it's unlearned too
+    fraud    #57 on card 1 (231.95 at shop 9067)
+    fraud    #48 on card 1 (137.26 at shop 9067)
+    fraud    #47 on card 1 (105.59 at shop 9067)
+    fraud    #44 on card 1 (81.23 at shop 9067)
+    fraud    #105 on card 2 (14.86 at shop 9062)
+    fraud    #129 on card 2 (19.31 at shop 9062)
+    fraud    #145 on card 2 (25.10 at shop 9062)
+    fraud    #249 on card 2 (17.23 at shop 9064)
+    fraud    #237 on card 1 (45.59 at shop 9023)
+    fraud    #253 on card 2 (29.10 at shop 9064)
+    300 purchases, 13 confirmed as fraud.
+    Old and new agreed on the 116 made before any report on their card.
+    0 later decisions changed: 0 now declined, 0 now approved.
+    """
+  expect_output("demo --seed 7 --cards 2 --purchases 300", "", expected)
+}
+
 test "each option reaches the inventor" with scenarios {
   options = "--seed 7 --cards 9 --purchases 300"
   invented = events.encode(invent.events(7, 9, 300))
@@ -135,6 +177,21 @@ test "a warning comes before the error that a hidden row leads to" with scenario
   stopped = refused("line 4: there's no earlier purchase #2 to report")
   warned = CommandResult { ..stopped, stderr: several_lines_warning(2, 2) + stopped.stderr }
   expect_result("compare", rows, warned)
+}
+
+test "a run that stops has printed its warnings, and its line counts every line of the file"
+    with scenarios {
+  file = "\n\"our\nnote\",event,id,card,shop,amount\n,purchase,1,1,10,40.00\n"
+    + "\n\"a\nb\",genuine,1,,,\n,reissue,2,3,,\n"
+  stopped = refused(
+    "line 8: card 2 isn't in use, so it can't be reissued",
+    stdout: "genuine  #1 on card 1 (40.00 at shop 10)\n",
+  )
+  warnings = several_lines_warning(2, 2) + several_lines_warning(6, 2)
+  expect_result("compare --tally", file, CommandResult {
+    ..stopped,
+    stderr: warnings + stopped.stderr,
+  })
 }
 
 // Some ways to write a note, and how many line breaks each has. A CR alone isn't one.

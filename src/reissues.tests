@@ -3,6 +3,7 @@ import server/scenarios { run_command }
 import ./command {
   expect_output, expect_result, header, refused, reissued_once, stolen_card_up_to, with_tool,
 }
+import ./events { Money }
 
 test "a successor isn't back in its warm-up" with scenarios {
   rows = """
@@ -158,4 +159,52 @@ test "a number that can't be used stops the run at its line" with scenarios {
 test "a malformed reissue is refused before anything runs" with scenarios {
   stopped = refused("line 4: a reissue takes just the closed number and its successor")
   expect_result("compare --profiles", reissued_once + "reissue,2,3,10,\n", stopped)
+}
+
+test "late rulings rebuild a successor past a checkpoint, with more shops than slots"
+    with scenarios {
+  shops = List.filled(20, 10) + [17, 18, 19, 20, 21, 22, 23, 10, 11, 12, 13, 14, 15, 16]
+  var honest = ""
+  for at, shop in shops {
+    id = at + 1
+    honest.add("purchase,{id},1,{shop},{Money.units(40_00 + 7 * id)}\n")
+  }
+
+  rows = """
+    purchase,35,1,666,55.00
+    reissue,1,2,,
+    purchase,36,2,666,95.00
+    purchase,37,2,10,40.00
+    purchase,38,2,10,40.00
+    purchase,39,2,10,40.00
+    purchase,40,2,10,40.00
+    genuine,2,,,
+    fraud,35,,,
+    fraud,3,,,
+    purchase,41,2,666,100.00
+    purchase,42,3,1,9999999999.99
+    purchase,43,4,1,0.01
+    """
+  expected = """
+    reissue  card 1 as card 2
+    genuine  #2 on card 1 (40.14 at shop 10)
+    fraud    #35 on card 1 (55.00 at shop 666)
+               without it, #36 (95.00 at shop 666) would have been declined, so it's unlearned too
+    fraud    #3 on card 1 (40.21 at shop 10)
+    changed  #41 on card 2 (100.00 at shop 666): old approved (score 472), new declined (score 872)
+    card 2, old: usually 52.61, give or take 13.93, at shops [10, 11, 12, 13, 14, 15, 16, 20, 21, 22, 23, 666]
+    card 2, new: usually 41.11, give or take 0.94, at shops [10, 11, 12, 13, 14, 15, 16, 19, 20, 21, 22, 23]
+    card 3, old: usually 9999999999.99, give or take 0.00, at shops [1]
+    card 3, new: usually 9999999999.99, give or take 0.00, at shops [1]
+    card 4, old: usually 0.01, give or take 0.00, at shops [1]
+    card 4, new: usually 0.01, give or take 0.00, at shops [1]
+    43 purchases, 2 confirmed as fraud, 1 as genuine.
+    Old and new agreed on the 42 made before any report on their card.
+    1 later decision changed: 1 now declined, 0 now approved.
+    now declined: 0 fraud (0.00), 0 genuine (0.00), 1 open (100.00)
+    now approved: 0 fraud (0.00), 0 genuine (0.00), 0 open (0.00)
+    open     #41 on card 2 (100.00 at shop 666): now declined
+    open     #36 on card 2 (95.00 at shop 666): unlearned
+    """
+  expect_output("compare --profiles --tally", header + honest + rows, expected)
 }

@@ -130,3 +130,28 @@ test "a genuine purchase that was declined stays unlearned, and a tally of zeros
     """
   expect_output("compare --profiles --tally", header + usual_rows(5) + rows, expected)
 }
+
+test "a second report can put a thief's purchase in the warm-up, so that it's learned again"
+    with scenarios {
+  rows = """
+    purchase,6,1,666,55.00
+    purchase,7,1,666,95.00
+    fraud,6,,,
+    fraud,5,,,
+    purchase,8,1,666,100.00
+    """
+  expected = """
+    fraud    #6 on card 1 (55.00 at shop 666)
+               without it, #7 (95.00 at shop 666) would have been declined, so it's unlearned too
+    fraud    #5 on card 1 (40.00 at shop 10)
+               without it, #7 (95.00 at shop 666) would have been approved after all, so it's learned again
+    card 1, old: usually 56.25, give or take 14.69, at shops [10, 666]
+    card 1, new: usually 59.17, give or take 17.33, at shops [10, 666]
+    8 purchases, 2 confirmed as fraud.
+    Old and new agreed on the 7 made before any report on their card.
+    0 later decisions changed: 0 now declined, 0 now approved.
+    now declined: 0 fraud (0.00), 0 genuine (0.00), 0 open (0.00)
+    now approved: 0 fraud (0.00), 0 genuine (0.00), 0 open (0.00)
+    """
+  expect_output("compare --profiles --tally", header + usual_rows(5) + rows, expected)
+}

@@ -81,3 +81,32 @@ test "a run that stops prints no tally" with scenarios {
   )
   expect_result("compare --tally", header + rows, stopped)
 }
+
+test "a purchase that both systems declined isn't in the tally, even if a report revises it"
+    with scenarios {
+  rows = """
+    purchase,6,1,10,1.00
+    purchase,7,1,10,1.00
+    purchase,8,1,11,65.00
+    fraud,6,,,
+    fraud,7,,,
+    genuine,6,,,
+    genuine,7,,,
+    """
+  expected = """
+    fraud    #6 on card 1 (1.00 at shop 10)
+    fraud    #7 on card 1 (1.00 at shop 10)
+               without it, #8 (65.00 at shop 11) would have been approved, but its decline stands
+    genuine  #6 on card 1 (1.00 at shop 10), so its report is withdrawn
+               with it, #8 (65.00 at shop 11) would have been declined after all
+    genuine  #7 on card 1 (1.00 at shop 10), so its report is withdrawn
+    card 1, old: usually 28.86, give or take 10.21, at shops [10]
+    card 1, new: usually 28.86, give or take 10.21, at shops [10]
+    8 purchases, 0 confirmed as fraud, 2 as genuine.
+    Old and new agreed on the 8 made before any report on their card.
+    0 later decisions changed: 0 now declined, 0 now approved.
+    now declined: 0 fraud (0.00), 0 genuine (0.00), 0 open (0.00)
+    now approved: 0 fraud (0.00), 0 genuine (0.00), 0 open (0.00)
+    """
+  expect_output("compare --profiles --tally", header + usual_rows(5) + rows, expected)
+}
