@@ -17,43 +17,23 @@ const columns: List<Text> = csv.column_names<Row>()
 
 data Header { line: Size, names: List<Text> }
 
-pub table Mistake     | message: Str {
-  missing_header      | "expected a header with the columns event, id, card, shop and amount"
-  incomplete_purchase | "a purchase needs a card, a shop and an amount"
-  amount_out_of_range | "an amount must be from 0.01 to 9999999999.99"
-  detailed_report     | "a fraud report takes only the id of its purchase"
-  detailed_genuine    | "a genuine row takes only the id of its purchase"
-  malformed_reissue   | "a reissue takes just the closed number and its successor"
-}
-
+// A row that has the whole file refused. The header counts as a row.
 pub data BadRow { line: Size, mistake: Mistake }
 
-BadRow is Shown {
-  fn text(self) -> Text { "line {@line}: {@mistake.message}" }
-}
-
-pub data RepeatedColumn { line: Size, name: Text }
-
-RepeatedColumn is Shown {
-  fn text(self) -> Text { "line {@line}: two columns are named {@name}" }
-}
+pub type Mistake =
+  | missing_header
+  | repeated_column(name: Text)
+  | incomplete_purchase
+  | amount_out_of_range
+  | detailed_report
+  | detailed_genuine
+  | malformed_reissue
 
 pub data NumberedEvent { line: Size, event: Event }
 
 // A row that's valid CSV, but may not be what was meant. `line` is where the row starts.
 pub data Warning { line: Size, doubt: Doubt }
 pub type Doubt = several_lines(count: Int) | no_line_ending
-
-Warning is Shown {
-  fn text(self) -> Text {
-    match @doubt {
-      :several_lines(count) =>
-        "line {@line}: this row takes {count} lines, so a stray quote may be hiding other rows"
-      :no_line_ending =>
-        "line {@line}: the last row has no line ending, so the file may have been cut short"
-    }
-  }
-}
 
 pub data Feed { events: List<NumberedEvent> = [], warnings: List<Warning> = [] }
 
@@ -84,7 +64,7 @@ fn read_header(text: Str) -> Header {
 
   for name in columns {
     if reader.row.count(cell => cell == name) > 1 {
-      fail RepeatedColumn { line: reader.line, name }
+      fail BadRow { line: reader.line, mistake: :repeated_column(name) }
     }
   }
 

@@ -1,8 +1,9 @@
 import server/scenarios { CommandResult, run_command, write_file }
 import ./command { expect_result, header, refused, with_tool }
+import ./wording
 
 fn refusal(rows: Str) -> Text {
-  _ = decode(header + rows) catch e { return "{e}" }
+  _ = decode(header + rows) catch BadRow(bad) { return wording.bad_row_text(bad) }
   "accepted"
 }
 

@@ -65,10 +65,15 @@ fn demo(options: Invention) {
 fn read_events(file: cli.File?) -> List<events.NumberedEvent> {
   // The cells that matter are ASCII, so a stray byte in one of them is still refused.
   feed = events.decode(io.reader_or_stdin(file?.path()).read_all().utf8_lossy()) catch e {
-    fail Failure { exit_code: bad_input, message: "{e}" }
+    message = match e {
+      events.BadRow(bad) => wording.bad_row_text(bad)
+      else => "{e}"
+    }
+
+    fail Failure { exit_code: bad_input, message }
   }
 
-  for warning in feed.warnings { io.print_error("unlearn: warning: {warning}") }
+  for warning in feed.warnings { io.print_error("unlearn: {wording.warning_text(warning)}") }
   feed.events
 }
 
@@ -93,8 +98,7 @@ fn compare(options: Compare) {
   var shadow = Shadow()
   for numbered in read_events(options.file) {
     apply(edit shadow, numbered.event) catch BadEvent(problem) {
-      message = "line {numbered.line}: {wording.bad_event_text(problem)}"
-      fail Failure { exit_code: bad_input, message }
+      fail Failure { exit_code: bad_input, message: wording.bad_event_text(numbered.line, problem) }
     }
   }
 
@@ -134,8 +138,7 @@ fn print_lines(lines: [Text]) {
 fn print_profiles(shadow: Shadow) {
   for (number, first) in shadow.cards.map((first, pair) => (pair.number, first)).sorted() {
     pair = shadow.cards[first]
-    Console.print("card {number}, old: {wording.profile_text(pair.legacy.profile())}")
-    Console.print("card {number}, new: {wording.profile_text(pair.replacement.profile)}")
+    print_lines(wording.profile_lines(number, pair.legacy.profile(), pair.replacement.profile))
   }
 }
 

@@ -1,7 +1,9 @@
-// What the command prints, for the people in the fraud unit.
+// The words that the command prints for the people in the fraud unit: its findings, totals,
+// warnings and refusals. Only `--help`, and the libraries' messages about options, files and CSV,
+// are elsewhere.
 
 import ./card { Revision, Ruling }
-import ./events { Money }
+import ./events { BadRow, Money, Warning }
 import ./legacy { Assessment }
 import ./profile { Average, Profile, Purchase, units_per_cent }
 import ./shadow { BadEvent, Comparison, Disagreement, Finding, Rebuild, Sale, Standing, Totals }
@@ -93,21 +95,53 @@ fn open_line(standing: Standing) -> Text {
   "open     {sale_text(standing.sale)}: {reasons.join(", ")}"
 }
 
-pub fn profile_text(profile: Profile) -> Text {
+pub fn profile_lines(number: u64, legacy: Profile, replacement: Profile) -> List<Text> {
+  ["card {number}, old: {profile_text(legacy)}", "card {number}, new: {profile_text(replacement)}"]
+}
+
+fn profile_text(profile: Profile) -> Text {
   shops = profile.slots.filter(slot => slot.weight > 0).map(slot => slot.shop).sorted()
   "usually {average_text(profile.mean)}, give or take {average_text(profile.deviation)}, "
     + "at shops {shops}"
 }
 
-pub fn bad_event_text(problem: BadEvent) -> Text {
-  match problem {
+pub fn warning_text(warning: Warning) -> Text {
+  doubt: Text = match warning.doubt {
+    :several_lines(count) =>
+      "this row takes {count} lines, so a stray quote may be hiding other rows"
+    :no_line_ending => "the last row has no line ending, so the file may have been cut short"
+  }
+
+  "warning: {at_line(warning.line, doubt)}"
+}
+
+pub fn bad_row_text(bad: BadRow) -> Text {
+  reason: Text = match bad.mistake {
+    :missing_header => "expected a header with the columns event, id, card, shop and amount"
+    :repeated_column(name) => "two columns are named {name}"
+    :incomplete_purchase => "a purchase needs a card, a shop and an amount"
+    :amount_out_of_range => "an amount must be from 0.01 to 9999999999.99"
+    :detailed_report => "a fraud report takes only the id of its purchase"
+    :detailed_genuine => "a genuine row takes only the id of its purchase"
+    :malformed_reissue => "a reissue takes just the closed number and its successor"
+  }
+
+  at_line(bad.line, reason)
+}
+
+pub fn bad_event_text(line: Size, problem: BadEvent) -> Text {
+  reason = match problem {
     :repeated_purchase(id) => "there's already a purchase #{id}"
     :unknown_purchase(id, :fraud) => "there's no earlier purchase #{id} to report"
     :unknown_purchase(id, :genuine) => "there's no earlier purchase #{id} to confirm"
     :reissue_of_unused(number) => "card {number} isn't in use, so it can't be reissued"
     :reissue_as_used(number) => "card {number} has already been used, so it can't be a successor"
   }
+
+  at_line(line, reason)
 }
+
+fn at_line(line: Size, message: Str) -> Text { "line {line}: {message}" }
 
 pub fn disagreement_text(disagreement: Disagreement) -> Text {
   detail = match disagreement {
