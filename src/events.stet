@@ -1,6 +1,7 @@
 // Purchases, rulings and reissues as CSV, one to a row, in the order that they arrived.
 
 import csv
+import ./layout { Layout, Warning, line_count }
 import ./profile { Cents, Purchase }
 import ./shadow { Event, Reissue, Sale }
 
@@ -31,30 +32,26 @@ pub type Mistake =
 
 pub data NumberedEvent { line: Size, event: Event }
 
-// A row that's valid CSV, but may not be what was meant. `line` is where the row starts.
-pub data Warning { line: Size, doubt: Doubt }
-pub type Doubt = several_lines(count: Int) | no_line_ending
-
-pub data Feed { events: List<NumberedEvent> = [], warnings: List<Warning> = [] }
+pub data Feed { events: List<NumberedEvent>, warnings: List<Warning> }
 
 pub fn decode(text: Str) -> Feed {
   header = read_header(text)
   simplified = without_other_names(text, header)
-  var reader = csv.named_reader(simplified, ','), feed = Feed {}
-  feed.warn_if_several_lines(header.line, header.names)
+  var reader = csv.named_reader(simplified, ','), events = List<NumberedEvent>(), layout = Layout()
+  layout.add_row(header.line, header.names)
   while reader.next() {
-    row = reader.decode<Row>()
-    event = event_of(row) catch mistake { fail BadRow { line: reader.line, mistake } }
-    feed.events.push(NumberedEvent { line: reader.line, event })
-    feed.warn_if_several_lines(reader.line, reader.row)
+    events.push(read_event(reader))
+    layout.add_row(reader.line, reader.row)
   }
 
-  if not text.ends_with("\n") {
-    line = feed.events.last()?.line else header.line
-    feed.warnings.push(Warning { line, doubt: :no_line_ending })
-  }
+  Feed { events, warnings: layout.finish(text) }
+}
 
-  feed
+// The event in the reader's current row.
+fn read_event(reader: csv.Reader) -> NumberedEvent {
+  row = reader.decode<Row>()
+  event = event_of(row) catch mistake { fail BadRow { line: reader.line, mistake } }
+  NumberedEvent { line: reader.line, event }
 }
 
 // The first row, which has to name each of our columns once.
@@ -85,16 +82,6 @@ fn without_other_names(text: Str, header: Header) -> Text {
   names = header.names.map(name => if columns.has(name) { name[..] } else { "" })
   "{"\n".repeat(last_line - 1)}{names.join(",")}\n{later_rows}"
 }
-
-fn Feed.warn_if_several_lines(edit self, line: Size, cells: [Text]) {
-  count = line_count(cells)
-  if count > 1 {
-    @warnings.push(Warning { line, doubt: :several_lines(count) })
-  }
-}
-
-// How many lines of the file a row takes.
-fn line_count(cells: [Text]) -> Int { 1 + cells.sum(cell => cell.count("\n")) }
 
 fn event_of(row: Row) -> Event {
   match (row.event, row.card, row.shop, row.amount) {

@@ -3,7 +3,8 @@
 // are elsewhere.
 
 import ./card { Revision, Ruling }
-import ./events { BadRow, Money, Warning }
+import ./events { BadRow, Money }
+import ./layout { Warning }
 import ./legacy { Assessment }
 import ./profile { Average, Profile, Purchase, units_per_cent }
 import ./shadow { BadEvent, Comparison, Disagreement, Finding, Rebuild, Sale, Standing, Totals }
