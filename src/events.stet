@@ -1,7 +1,8 @@
 // Purchases, rulings and reissues as CSV, one to a row, in the order that they arrived.
 
 import csv
-import ./layout { Layout, Warning, line_count }
+import ./columns
+import ./layout { Layout, Warning }
 import ./profile { Cents, Purchase }
 import ./shadow { Event, Reissue, Sale }
 
@@ -13,10 +14,6 @@ type Kind = purchase | fraud | genuine | reissue
 // successor in `card`.
 data Row { event: Kind, id: u64, card: u64? = none, shop: u64? = none, amount: Money? = none }
 Row is csv.Csv
-
-const columns: List<Text> = csv.column_names<Row>()
-
-data Header { line: Size, names: List<Text> }
 
 // A row that has the whole file refused. The header counts as a row.
 pub data BadRow { line: Size, mistake: Mistake }
@@ -35,14 +32,13 @@ pub data NumberedEvent { line: Size, event: Event }
 pub data Feed { events: List<NumberedEvent>, warnings: List<Warning> }
 
 pub fn decode(text: Str) -> Feed {
-  header = read_header(text)
-  simplified = without_other_names(text, header)
-  var reader = csv.named_reader(simplified, ','), events = List<NumberedEvent>(), layout = Layout()
-  layout.add_row(header.line, header.names)
-  while reader.next() {
+  header = columns.read_header(text, csv.column_names<Row>())
+  var events = List<NumberedEvent>(), layout = Layout()
+  layout.add_row(header.line, header.cells)
+  header.for_each_row(text, reader => {
     events.push(read_event(reader))
     layout.add_row(reader.line, reader.row)
-  }
+  })
 
   Feed { events, warnings: layout.finish(text) }
 }
@@ -52,35 +48,6 @@ fn read_event(reader: csv.Reader) -> NumberedEvent {
   row = reader.decode<Row>()
   event = event_of(row) catch mistake { fail BadRow { line: reader.line, mistake } }
   NumberedEvent { line: reader.line, event }
-}
-
-// The first row, which has to name each of our columns once.
-fn read_header(text: Str) -> Header {
-  var reader = csv.reader(text, ',')
-  if not reader.next() { fail BadRow { line: 1, mistake: :missing_header } }
-
-  for name in columns {
-    if reader.row.count(cell => cell == name) > 1 {
-      fail BadRow { line: reader.line, mistake: :repeated_column(name) }
-    }
-  }
-
-  if not columns.all(name => reader.row.has(name)) {
-    fail BadRow { line: 1, mistake: :missing_header }
-  }
-
-  Header { line: reader.line, names: reader.row }
-}
-
-// `csv.named_reader` refuses a repeated name unless it's empty, so the ignored columns lose theirs.
-// The header then fits on its last line, and every later row stays on the line where it was.
-fn without_other_names(text: Str, header: Header) -> Text {
-  last_line = header.line + line_count(header.names) - 1
-  var later_rows = text
-  for _ in 0..last_line { later_rows = later_rows.cut('\n').1 else "" }
-
-  names = header.names.map(name => if columns.has(name) { name[..] } else { "" })
-  "{"\n".repeat(last_line - 1)}{names.join(",")}\n{later_rows}"
 }
 
 fn event_of(row: Row) -> Event {

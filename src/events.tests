@@ -1,5 +1,5 @@
 import server/scenarios { CommandResult, run_command, write_file }
-import ./command { expect_result, header, refused, with_tool }
+import ./command { expect_result, header, refused, reissued_once, with_tool }
 import ./wording
 
 fn refusal(rows: Str) -> Text {
@@ -97,4 +97,15 @@ test "one refund has the whole file refused, before anything runs" with scenario
   rows = "purchase,1,1,10,40.00\nfraud,1,,,\npurchase,2,1,10,-40.00\n"
   stopped = refused("line 4: an amount must be from 0.01 to 9999999999.99")
   expect_result("compare", header + rows, stopped)
+}
+
+test "a detailed genuine row is refused before anything runs" with scenarios {
+  rows = "purchase,1,1,10,40.00\nfraud,1,,,\ngenuine,1,1,10,40.00\n"
+  stopped = refused("line 4: a genuine row takes only the id of its purchase")
+  expect_result("compare", header + rows, stopped)
+}
+
+test "a malformed reissue is refused before anything runs" with scenarios {
+  stopped = refused("line 4: a reissue takes just the closed number and its successor")
+  expect_result("compare --profiles", reissued_once + "reissue,2,3,10,\n", stopped)
 }

@@ -156,11 +156,6 @@ test "a number that can't be used stops the run at its line" with scenarios {
   expect_result("compare --profiles", "{reissued_once}{row}\n", stopped)
 }
 
-test "a malformed reissue is refused before anything runs" with scenarios {
-  stopped = refused("line 4: a reissue takes just the closed number and its successor")
-  expect_result("compare --profiles", reissued_once + "reissue,2,3,10,\n", stopped)
-}
-
 test "late rulings rebuild a successor past a checkpoint, with more shops than slots"
     with scenarios {
   shops = List.filled(20, 10) + [17, 18, 19, 20, 21, 22, 23, 10, 11, 12, 13, 14, 15, 16]
