@@ -1,9 +1,9 @@
 // The rules about any card, whatever purchases and rulings it has had. This file is all
 // proof, and none of it runs.
 
-import ./card { Card, Entry, is_scored_in_order, replay }
 import ./legacy { Decision }
 import ./profile { Profile, Purchase }
+import ./replacement { Entry, ReplacementCard, is_scored_in_order, replay }
 
 pub data Lesson { purchase: Purchase, is_genuine: Bool }
 
@@ -35,7 +35,10 @@ pub spec fn without_fraud(entries: [Entry]) -> [Lesson] {
   before + [Lesson { purchase: last.purchase, is_genuine }]
 }
 
-pub proof fn profile_never_saw_the_fraud(card: Card, decide: fn(Profile, Purchase) -> Decision) {
+pub proof fn profile_never_saw_the_fraud(
+  card: ReplacementCard,
+  decide: fn(Profile, Purchase) -> Decision,
+) {
   require is_scored_by(card.entries, decide)
   claim card.profile == shown_only(without_fraud(card.entries), decide)
 
@@ -53,7 +56,7 @@ pub spec fn approved_and_not_fraud(entries: [Entry]) -> [Lesson] {
 
 // So it makes no difference when the rulings came, or what they overturned.
 pub proof fn profile_depends_only_on_current_rulings(
-  card: Card,
+  card: ReplacementCard,
   decide: fn(Profile, Purchase) -> Decision,
 ) {
   require is_scored_by(card.entries, decide)
@@ -63,14 +66,14 @@ pub proof fn profile_depends_only_on_current_rulings(
 }
 
 // A card's profile is the replay of all its entries. This holds whatever the C module answers.
-pub proof fn approved_genuine_purchase_is_learned_in_place(card: Card, position: Size) {
+pub proof fn approved_genuine_purchase_is_learned_in_place(card: ReplacementCard, position: Size) {
   require position < card.entries.size
   require card.entries[position].decision == :approved and card.entries[position].ruling == :genuine
   claim replay(card.entries[..position + 1])
     == replay(card.entries[..position]).with_purchase(card.entries[position].purchase)
 }
 
-pub proof fn only_approved_purchases_make_a_shop_familiar(card: Card, shop: u64) {
+pub proof fn only_approved_purchases_make_a_shop_familiar(card: ReplacementCard, shop: u64) {
   require card.profile.is_familiar(shop)
   claim any entry in card.entries {
     entry.purchase.shop == shop and entry.decision == :approved and entry.ruling != :fraud
@@ -82,7 +85,7 @@ pub proof fn only_approved_purchases_make_a_shop_familiar(card: Card, shop: u64)
 // However often a shop has been tried, it gets its full points until a purchase there is approved,
 // and again once those have all been reported. The numbers are written out, so that they don't
 // follow a change to the code's constants.
-pub proof fn declines_and_fraud_earn_a_shop_nothing(card: Card, position: Size) {
+pub proof fn declines_and_fraud_earn_a_shop_nothing(card: ReplacementCard, position: Size) {
   require position < card.entries.size
   require card.entries[..position].count(earlier => earlier.is_learned()) >= 5
   require every earlier in card.entries[..position] {

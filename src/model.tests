@@ -3,9 +3,9 @@
 // time. Keep it apart from the code that it checks.
 import random
 import ./legacy { Decision, Legacy }
-import ./card { Ruling }
 import ./profile { Profile, Purchase }
 import ./reference { legacy_after }
+import ./replacement { Ruling }
 import ./shadow { Reissue, Sale, Shadow, Standing }
 import ./tally { Split, Subtotal, Tally }
 

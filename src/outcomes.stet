@@ -1,9 +1,9 @@
 // What each event has to do to the two systems, in terms of the cards' histories. `Shadow.apply` is
 // proved to do just this. None of this file runs.
 
-import ./card { Entry, Ruling, is_same_record, revisions_between }
 import ./legacy { Assessment, LegacyCard }
-import ./shadow { Comparison, Finding, Pair, Place, Reissue, Sale, Shadow, Standing, Totals }
+import ./replacement { Entry, Ruling, is_same_record, revisions_between }
+import ./shadow { Card, Comparison, Finding, Place, Reissue, Sale, Shadow, Standing, Totals }
 
 // A card is named here by its first number, whichever of its numbers an event gives.
 pub spec fn card_of(shadow: Shadow, number: u64) -> u64 { first_of(shadow.first_numbers, number) }
@@ -21,7 +21,7 @@ pub spec fn is_closed(shadow: Shadow, number: u64) -> Bool {
 }
 
 // A card's purchases so far, in the replacement.
-pub spec fn history(cards: Map<u64, Pair>, card: u64) -> [Entry] {
+pub spec fn history(cards: Map<u64, Card>, card: u64) -> [Entry] {
   if cards.get(card) is some(pair) { pair.replacement.entries } else { [] }
 }
 

@@ -1,6 +1,5 @@
 // Runs the older C module and its replacement side by side, on the same events.
 
-import ./card { Card, Revision, Ruling }
 import ./legacy { Assessment, Decision, Legacy, LegacyCard }
 import ./outcomes {
   acts_on_ruling, agrees, card_of, disagrees, first_of, has_purchase, has_report, history,
@@ -8,6 +7,7 @@ import ./outcomes {
   records_reissue, records_sale, rules_on, stands_as,
 }
 import ./profile { Purchase }
+import ./replacement { ReplacementCard, Revision, Ruling }
 
 // `card` is the number that the purchase was made on.
 pub data Sale { id: u64, card: u64, purchase: Purchase }
@@ -50,10 +50,10 @@ pub data Totals {
 }
 
 // One card, in both systems. A reissue changes only its number, so a late ruling still reaches it.
-pub type Pair {
+pub type Card {
   pub readonly number: u64,  // The one that's in use. Any others that it has had are closed.
   pub readonly legacy: LegacyCard,
-  pub readonly replacement: Card,
+  pub readonly replacement: ReplacementCard,
   pub readonly has_report: Bool = false,  // It stays true if the reports are withdrawn.
 }
   claim @has_report or every entry in @replacement.entries { entry.ruling != :fraud }
@@ -62,7 +62,7 @@ pub type Pair {
 pub data Place { card: u64, position: Size, changed_to: Decision? = none }
 
 pub type Shadow {
-  pub readonly cards: Map<u64, Pair> = Map(),         // By the card's first number.
+  pub readonly cards: Map<u64, Card> = Map(),         // By the card's first number.
   pub readonly first_numbers: Map<u64, u64> = Map(),  // By each successor, even a closed one.
   pub readonly totals: Totals = Totals {},
   pub readonly places: Map<u64, Place> = Map(),  // By the purchase's id, in order of arrival.
@@ -244,10 +244,10 @@ fn Shadow.standing_at(self, place: Place) -> Standing {
 fn Shadow.authorize(edit self, sale: Sale) -> Finding? {
   if @places.has(sale.id) or @turned_away.has(sale.id) { fail BadEvent.repeated_purchase(sale.id) }
 
-  edit pair = @cards.get_or_insert_by(@first_number(sale.card), () => Pair {
+  edit pair = @cards.get_or_insert_by(@first_number(sale.card), () => Card {
     number: sale.card,
     legacy: LegacyCard.open(),
-    replacement: Card(),
+    replacement: ReplacementCard(),
   })
 
   if pair.number != sale.card {

@@ -1,6 +1,6 @@
 // Whether the changed decisions caught thieves or turned cardholders away, and whom to ring next.
 
-import ./card { Ruling }
+import ./replacement { Ruling }
 import ./shadow { Standing }
 
 // Ten million of the largest amounts would overflow an Int.

@@ -2,11 +2,11 @@
 // warnings and refusals. Only `--help`, and the libraries' messages about options, files and CSV,
 // are elsewhere.
 
-import ./card { Revision, Ruling }
 import ./events { BadRow, Money }
 import ./layout { Warning }
 import ./legacy { Assessment }
 import ./profile { Average, Profile, Purchase, units_per_cent }
+import ./replacement { Revision, Ruling }
 import ./shadow { BadEvent, Comparison, Disagreement, Finding, Rebuild, Sale, Standing, Totals }
 import ./tally { Split, Subtotal, Tally }
 

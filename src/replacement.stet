@@ -47,7 +47,8 @@ pub spec fn is_scored_in_order(entries: [Entry]) -> Bool {
   }
 }
 
-pub type Card {
+// The replacement's half of a card, as `LegacyCard` is the older system's.
+pub type ReplacementCard {
   pub readonly profile: Profile = Profile {},
   pub readonly entries: List<Entry> = [],
   checkpoints: List<Profile> = [],
@@ -59,14 +60,14 @@ pub type Card {
     checkpoint == replay(@entries[..n * checkpoint_interval])
   }
 
-pub fn Card.new() -> Card {
+pub fn ReplacementCard.new() -> ReplacementCard {
   claim result.entries.is_empty()
 
-  Card {}
+  ReplacementCard {}
 }
 
 // Scores a purchase, and then learns it if it's approved.
-pub fn Card.authorize(edit self, id: u64, purchase: Purchase) -> Assessment {
+pub fn ReplacementCard.authorize(edit self, id: u64, purchase: Purchase) -> Assessment {
   // The answer is the C module's, for the profile as it was before this purchase.
   claim before Legacy.score(asked, about) { asked == old @profile and about == purchase }
   claim last Legacy.score returned answer and answer == result
@@ -92,7 +93,7 @@ pub fn Card.authorize(edit self, id: u64, purchase: Purchase) -> Assessment {
 // Gives the entry at this position a ruling. If that learns or unlearns it, the profile is rebuilt
 // and the later purchases are scored again, since that entry may be why one was approved or
 // declined.
-pub fn Card.rule(edit self, position: Size, ruling: Ruling) -> List<Revision> {
+pub fn ReplacementCard.rule(edit self, position: Size, ruling: Ruling) -> List<Revision> {
   require position < @entries.size
 
   // That entry gets the ruling, and no purchase, decision or other ruling is lost or altered.
@@ -198,7 +199,7 @@ fn Entry.revision(self) -> Revision {
   Revision { id: @id, purchase: @purchase, decision: @decision, hindsight: @hindsight() }
 }
 
-fn Card.append(edit self, entry: Entry) {
+fn ReplacementCard.append(edit self, entry: Entry) {
   proved require entry.verdict.profile == @profile and entry.verdict.purchase == entry.purchase
   claim @entries == old @entries + [entry]
 
@@ -208,7 +209,7 @@ fn Card.append(edit self, entry: Entry) {
 }
 
 // Puts the card back as it was at a checkpoint, and returns the entries that came after it.
-fn Card.rewind(edit self, checkpoint: Size) -> List<Entry> {
+fn ReplacementCard.rewind(edit self, checkpoint: Size) -> List<Entry> {
   require checkpoint < @checkpoints.size
   claim @entries == (old @entries)[..checkpoint * checkpoint_interval]
   claim result == (old @entries)[checkpoint * checkpoint_interval..]

@@ -8,17 +8,17 @@ const jeweler: u64 = 7
 const groceries = Purchase { shop: grocer, cents: 40_00 }
 
 // Each purchase's id is its position.
-fn Card.buy(edit self, purchase: Purchase) -> Decision {
+fn ReplacementCard.buy(edit self, purchase: Purchase) -> Decision {
   @authorize(u64(@entries.size), purchase).decision
 }
 
-fn card_of(purchases: [Purchase]) -> Card {
-  var card = Card()
+fn replacement_after(purchases: [Purchase]) -> ReplacementCard {
+  var card = ReplacementCard()
   for purchase in purchases { _ = card.buy(purchase) }
   card
 }
 
-fn settled_card() -> Card { card_of(List.filled(8, groceries)) }
+fn settled_card() -> ReplacementCard { replacement_after(List.filled(8, groceries)) }
 
 test "a purchase can't vouch for itself" {
   var card = settled_card()
@@ -40,8 +40,9 @@ test "fraud is unlearned wherever it lies among the checkpoints" {
   later_count = each(0, 1, 31, 32, 100)
   honest =
     List.filled_by(position + later_count, i => Purchase { shop: u64(i % 15), cents: 40_00 + i })
-  var card =
-    card_of(honest[..position] + [Purchase { shop: thief, cents: 55_00 }] + honest[position..])
+  var card = replacement_after(
+    honest[..position] + [Purchase { shop: thief, cents: 55_00 }] + honest[position..]
+  )
   expect card.profile != legacy_after(honest).profile()
 
   _ = card.rule(position, :fraud)
@@ -65,7 +66,7 @@ test "a purchase that only the fraud got declined stays unlearned" {
 
   expect card.rule(9, :fraud).map(revised => (revised.id, revised.hindsight)) == [(10, :approved)]
   expect not card.profile.is_familiar(8)
-  expect card.profile == card_of(card.entries[..9].map(entry => entry.purchase)).profile
+  expect card.profile == replacement_after(card.entries[..9].map(entry => entry.purchase)).profile
 }
 
 test "a second report of the same purchase changes nothing" {
@@ -78,20 +79,20 @@ test "a second report of the same purchase changes nothing" {
 }
 
 test "reporting every purchase leaves an empty profile" {
-  var card = card_of(List.filled(70, groceries))
+  var card = replacement_after(List.filled(70, groceries))
   for position in 0..70 { _ = card.rule(position, :fraud) }
   expect card.profile == Profile {}
 }
 
 test "a rebuild starts at the last checkpoint before the fraud" {
-  var card = card_of(List.filled(100, groceries))
+  var card = replacement_after(List.filled(100, groceries))
   _ = card.rule(70, :fraud)
   expect Legacy.score.calls.size == 100 + (100 - 64)
 }
 
 test "after any mix of purchases and reports, it's as if the fraud had never happened" (seed: u32) {
   set_time_limit(120s)
-  var rng = random.new(seed), card = Card()
+  var rng = random.new(seed), card = ReplacementCard()
   var standing = List<(Int, Purchase)>()  // Approved and not reported, with their positions.
   for position in 0..rng.between(1, 100) {
     cents = if rng.chance(0.2) { rng.between(1, 200_00) } else { rng.between(30_00, 50_00) }
@@ -113,7 +114,7 @@ test "a report's revisions are just the purchases that the C module would now de
   seed: u32,
 ) {
   set_time_limit(120s)
-  var rng = random.new(seed), card = Card()
+  var rng = random.new(seed), card = ReplacementCard()
   for _ in 0..70 {
     _ = card.buy(Purchase {
       shop: u64(rng.below(8)),
@@ -144,7 +145,7 @@ test "a genuine purchase is learned in its place, whichever ruling comes first" 
     Purchase { shop: thief, cents: 90_00 },
     groceries,
   ]
-  var card = card_of(List.filled(8, groceries) + later)
+  var card = replacement_after(List.filled(8, groceries) + later)
   if each(true, false) {
     expect card.rule(9, :genuine).is_empty() and card.rule(8, :fraud).is_empty()
   } else {
@@ -169,7 +170,7 @@ test "a declined purchase stays unlearned even if it's genuine" {
 test "each ruling overturns the other, wherever it lies among the checkpoints" {
   position = each(0, 31, 32, 33, 69)
   purchases = List.filled_by(70, i => Purchase { shop: u64(i % 15), cents: 40_00 + i })
-  var card = card_of(purchases)
+  var card = replacement_after(purchases)
   for _ in 0..3 {
     _ = card.rule(position, :fraud)
     expect card.profile == legacy_after(purchases[..position] + purchases[position + 1..]).profile()
@@ -179,7 +180,7 @@ test "each ruling overturns the other, wherever it lies among the checkpoints" {
 }
 
 test "confirming purchases that are already learned scores nothing again" {
-  var card = card_of(List.filled(100, groceries))
+  var card = replacement_after(List.filled(100, groceries))
   for position in 0..100 { expect card.rule(position, :genuine).is_empty() }
   expect Legacy.score.calls.size == 100
 }
