@@ -52,9 +52,9 @@ fn read_event(reader: csv.Reader) -> NumberedEvent {
 
 fn event_of(row: Row) -> Event {
   match (row.event, row.card, row.shop, row.amount) {
-    (:purchase, some(card), some(shop), some(amount)) => {
+    (:purchase, some(card_number), some(shop), some(amount)) => {
       cents = Cents.of(amount.units) else fail Mistake.amount_out_of_range
-      :purchase(Sale { id: row.id, card, purchase: Purchase { shop, cents } })
+      :purchase(Sale { id: row.id, card_number, purchase: Purchase { shop, cents } })
     }
     (:purchase, _, _, _) => fail Mistake.incomplete_purchase
     (:fraud, none, none, none) => :ruling(row.id, :fraud)
@@ -78,10 +78,10 @@ pub fn encode(events: [Event]) -> Text {
 
 fn row_of(event: Event) -> Row {
   match event {
-    :purchase(Sale { id, card, purchase }) => Row {
+    :purchase(Sale { id, card_number, purchase }) => Row {
       event: :purchase,
       id,
-      card,
+      card: card_number,
       shop: purchase.shop,
       amount: Money.units(purchase.cents),
     }

@@ -8,7 +8,7 @@ fn refusal(rows: Str) -> Text {
 }
 
 test "events are written as CSV" {
-  sale = Sale { id: 7, card: 2, purchase: Purchase { shop: 30, cents: 12_50 } }
+  sale = Sale { id: 7, card_number: 2, purchase: Purchase { shop: 30, cents: 12_50 } }
   expect encode([:purchase(sale), :ruling(7, :fraud)])
     == header + "purchase,7,2,30,12.50\nfraud,7,,,\n"
 }
@@ -22,7 +22,7 @@ test "a spreadsheet's export is read by its columns' names" {
     + "7,12.5,\"Smith, \"\"J\"\"\r\nand Sons\",30,002,purchase\r\n"
     + "\r\n"
     + "7,,chargeback,,,fraud"
-  sale = Sale { id: 7, card: 2, purchase: Purchase { shop: 30, cents: 12_50 } }
+  sale = Sale { id: 7, card_number: 2, purchase: Purchase { shop: 30, cents: 12_50 } }
   expect decode(sample).events.map(row => (row.line, row.event))
     == [(2, :purchase(sale)), (5, :ruling(7, :fraud))]
 }

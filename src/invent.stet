@@ -27,12 +27,12 @@ type Holder {
 pub fn events(seed: Int, card_count: CardCount, purchase_count: Size) -> List<Event> {
   var rng = random.new(seed), holders = Map<u64, Holder>(), invented = List<Event>()
   for id in 1..=purchase_count {
-    card = u64(rng.between(1, card_count))
-    if not holders.has(card) { holders[card] = new_holder(edit rng) }
-    edit holder = holders[card]
+    card_number = u64(rng.between(1, card_count))
+    if not holders.has(card_number) { holders[card_number] = new_holder(edit rng) }
+    edit holder = holders[card_number]
 
     purchase = holder.next_purchase(u64(id), edit rng)
-    invented.push(:purchase(Sale { id: u64(id), card, purchase }))
+    invented.push(:purchase(Sale { id: u64(id), card_number, purchase }))
     for fraud in holder.take_due_reports() { invented.push(:ruling(fraud, :fraud)) }
   }
 

@@ -136,9 +136,11 @@ fn print_lines(lines: [Text]) {
 }
 
 fn print_profiles(shadow: Shadow) {
-  for (number, first) in shadow.cards.map((first, pair) => (pair.number, first)).sorted() {
-    pair = shadow.cards[first]
-    print_lines(wording.profile_lines(number, pair.legacy.profile(), pair.replacement.profile))
+  numbers = shadow.cards.map((first_number, card) => (card.number_in_use, first_number))
+  for (number_in_use, first_number) in numbers.sorted() {
+    card = shadow.cards[first_number]
+    legacy = card.legacy.profile()
+    print_lines(wording.profile_lines(number_in_use, legacy, card.replacement.profile))
   }
 }
 

@@ -1,16 +1,20 @@
 // Runs the older C module and its replacement side by side, on the same events.
+//
+// A reissue gives a card a new number, so one card can have had several. The latest is in use, and
+// the others are closed. An event may give any of them, but the card is always kept under its
+// first.
 
 import ./legacy { Assessment, Decision, Legacy, LegacyCard }
 import ./outcomes {
-  acts_on_ruling, agrees, card_of, disagrees, first_of, has_purchase, has_report, history,
-  is_closed, is_in_use, is_learned, leaves_no_trace, lists_and_counts, records_arrival,
+  acts_on_ruling, agrees, disagrees, first_number_in, first_number_of, has_purchase, has_report,
+  history, is_closed, is_in_use, is_learned, leaves_no_trace, lists_and_counts, records_arrival,
   records_reissue, records_sale, rules_on, stands_as,
 }
 import ./profile { Purchase }
 import ./replacement { ReplacementCard, Revision, Ruling }
 
-// `card` is the number that the purchase was made on.
-pub data Sale { id: u64, card: u64, purchase: Purchase }
+// `card_number` is the number that the purchase was made on.
+pub data Sale { id: u64, card_number: u64, purchase: Purchase }
 
 pub data Reissue { closed: u64, successor: u64 }
 pub type Event = purchase(Sale) | ruling(id: u64, ruling: Ruling) | reissue(Reissue)
@@ -51,7 +55,7 @@ pub data Totals {
 
 // One card, in both systems. A reissue changes only its number, so a late ruling still reaches it.
 pub type Card {
-  pub readonly number: u64,  // The one that's in use. Any others that it has had are closed.
+  pub readonly number_in_use: u64,
   pub readonly legacy: LegacyCard,
   pub readonly replacement: ReplacementCard,
   pub readonly has_report: Bool = false,  // It stays true if the reports are withdrawn.
@@ -59,7 +63,7 @@ pub type Card {
   claim @has_report or every entry in @replacement.entries { entry.ruling != :fraud }
 
 // The number that a purchase was made on, and its position among all of that card's purchases.
-pub data Place { card: u64, position: Size, changed_to: Decision? = none }
+pub data Place { card_number: u64, position: Size, changed_to: Decision? = none }
 
 pub type Shadow {
   pub readonly cards: Map<u64, Card> = Map(),         // By the card's first number.
@@ -70,18 +74,23 @@ pub type Shadow {
 }
   // A successor belongs to a card that exists, and is no card's first number. Each card is found by
   // the number that it has in use, so no two cards share one.
-  claim every successor, first in @first_numbers { @cards.has(first) and not @cards.has(successor) }
-  claim every first, pair in @cards { first_of(@first_numbers, pair.number) == first }
+  claim every successor, first_number in @first_numbers {
+    @cards.has(first_number) and not @cards.has(successor)
+  }
+  claim every first_number, card in @cards {
+    first_number_in(@first_numbers, card.number_in_use) == first_number
+  }
 
   // `places` finds every purchase and nothing else, so no two purchases share an id.
   claim every id, place in @places {
-    history(@cards, first_of(@first_numbers, place.card)).get(place.position) is some(entry)
+    history(@cards, first_number_in(@first_numbers, place.card_number)).get(place.position)
+        is some(entry)
       and entry.id == id
   }
-  claim every card, pair in @cards {
-    every position, entry in pair.replacement.entries {
+  claim every first_number, card in @cards {
+    every position, entry in card.replacement.entries {
       @places.get(entry.id) is some(place)
-        and first_of(@first_numbers, place.card) == card
+        and first_number_in(@first_numbers, place.card_number) == first_number
         and place.position == position
     }
   }
@@ -97,7 +106,8 @@ pub type Shadow {
   claim every method {
     every number: u64 {
       if is_closed(old self, number) {
-        is_closed(self, number) and card_of(self, number) == card_of(old self, number)
+        is_closed(self, number)
+          and first_number_of(self, number) == first_number_of(old self, number)
       }
     }
   }
@@ -127,7 +137,7 @@ pub fn Shadow.apply(edit self, event: Event) -> Finding? {
       fails BadEvent.repeated_purchase(repeated)
         and repeated == sale.id
         and identical(self, old self)
-    } else if is_closed(old self, sale.card) {
+    } else if is_closed(old self, sale.card_number) {
       succeeds and result == Finding.turned_away(sale)
     } else {
       records_sale(sale, old self, self) and not fails BadEvent(_)
@@ -149,7 +159,7 @@ pub fn Shadow.apply(edit self, event: Event) -> Finding? {
   }
 
   // Whoever still holds a closed number can't spend on it, sway a profile or stop the run.
-  claim if event is :purchase(sale) and is_closed(old self, sale.card) {
+  claim if event is :purchase(sale) and is_closed(old self, sale.card_number) {
     (succeeds or fails BadEvent.repeated_purchase(_))
       and LegacyCard.authorize never called
       and Legacy.score never called
@@ -169,24 +179,27 @@ pub fn Shadow.apply(edit self, event: Event) -> Finding? {
   }
 
   // No purchase that has been made is ever moved to another cardholder's card.
-  claim every _, place in old @places { card_of(self, place.card) == card_of(old self, place.card) }
+  claim every _, place in old @places {
+    first_number_of(self, place.card_number) == first_number_of(old self, place.card_number)
+  }
 
   // Until a card has a report, a sale stops the run just if the two systems differ.
-  claim if event is :purchase(sale) and not is_closed(old self, sale.card) and succeeds {
-    has_report(old self, card_of(old self, sale.card)) or agrees(card_of(old self, sale.card), self)
+  claim if event is :purchase(sale) and not is_closed(old self, sale.card_number) and succeeds {
+    has_report(old self, first_number_of(old self, sale.card_number))
+      or agrees(first_number_of(old self, sale.card_number), self)
   }
 
   claim if event is :purchase(sale) and fails Disagreement(_) {
-    card = card_of(old self, sale.card)
-    not has_report(old self, card) and disagrees(card, self)
+    first_number = first_number_of(old self, sale.card_number)
+    not has_report(old self, first_number) and disagrees(first_number, self)
   }
 
-  claim if event is :purchase(sale) and not is_closed(old self, sale.card) and succeeds {
+  claim if event is :purchase(sale) and not is_closed(old self, sale.card_number) and succeeds {
     last LegacyCard.authorize returned legacy
       and lists_and_counts(sale, legacy, old self, self, result)
   }
 
-  claim if event is :purchase(sale) and not is_closed(old self, sale.card) and succeeds {
+  claim if event is :purchase(sale) and not is_closed(old self, sale.card_number) and succeeds {
     records_arrival(sale, old self, self, result)
   }
 
@@ -194,20 +207,21 @@ pub fn Shadow.apply(edit self, event: Event) -> Finding? {
   // card, and it's that card's final profile that's compared.
   claim LegacyCard.authorize.calls.size <= 1
   claim before LegacyCard.open() {
-    event is :purchase(sale) and not (old @cards).has(card_of(old self, sale.card))
+    event is :purchase(sale) and not (old @cards).has(first_number_of(old self, sale.card_number))
   }
 
   claim before LegacyCard.authorize(handle, purchase) {
     event is :purchase(sale)
       and purchase == sale.purchase
-      and if (old @cards).get(card_of(old self, sale.card)) is some(pair) {
-        identical(handle, pair.legacy)
+      and if (old @cards).get(first_number_of(old self, sale.card_number)) is some(card) {
+        identical(handle, card.legacy)
       }
   }
 
   claim before LegacyCard.profile(_) { LegacyCard.authorize called }
   claim every LegacyCard.profile(handle) returned _ {
-    event is :purchase(sale) and identical(handle, @cards[card_of(old self, sale.card)].legacy)
+    event is :purchase(sale)
+      and identical(handle, @cards[first_number_of(old self, sale.card_number)].legacy)
   }
 
   match event {
@@ -228,12 +242,12 @@ pub fn Shadow.standings(self) -> List<Standing> {
 }
 
 // Where `cards` has the card with this number, or will have it if the number is new.
-fn Shadow.first_number(self, number: u64) -> u64 { @first_numbers.get(number) else number }
+fn Shadow.find_first_number(self, number: u64) -> u64 { @first_numbers.get(number) else number }
 
 fn Shadow.standing_at(self, place: Place) -> Standing {
-  entry = @cards[@first_number(place.card)].replacement.entries[place.position]
+  entry = @cards[@find_first_number(place.card_number)].replacement.entries[place.position]
   Standing {
-    sale: Sale { id: entry.id, card: place.card, purchase: entry.purchase },
+    sale: Sale { id: entry.id, card_number: place.card_number, purchase: entry.purchase },
     ruling: entry.ruling,
     changed_to: place.changed_to,
     is_unlearned: entry.decision == :approved and not entry.is_learned(),
@@ -244,26 +258,30 @@ fn Shadow.standing_at(self, place: Place) -> Standing {
 fn Shadow.authorize(edit self, sale: Sale) -> Finding? {
   if @places.has(sale.id) or @turned_away.has(sale.id) { fail BadEvent.repeated_purchase(sale.id) }
 
-  edit pair = @cards.get_or_insert_by(@first_number(sale.card), () => Card {
-    number: sale.card,
+  edit card = @cards.get_or_insert_by(@find_first_number(sale.card_number), () => Card {
+    number_in_use: sale.card_number,
     legacy: LegacyCard.open(),
     replacement: ReplacementCard(),
   })
 
-  if pair.number != sale.card {
+  if card.number_in_use != sale.card_number {
     @turned_away.add(sale.id)
     return :turned_away(sale)
   }
 
-  @places[sale.id] = Place { card: sale.card, position: pair.replacement.entries.size }
-  legacy = pair.legacy.authorize(sale.purchase)
-  replacement = pair.replacement.authorize(sale.id, sale.purchase)
+  @places[sale.id] = Place {
+    card_number: sale.card_number,
+    position: card.replacement.entries.size,
+  }
+
+  legacy = card.legacy.authorize(sale.purchase)
+  replacement = card.replacement.authorize(sale.id, sale.purchase)
   comparison = Comparison { sale, legacy, replacement }
   @totals.purchases += 1
 
-  if not pair.has_report {
+  if not card.has_report {
     if legacy != replacement { fail Disagreement.on_score(comparison) }
-    if pair.legacy.profile() != pair.replacement.profile { fail Disagreement.on_profile(sale) }
+    if card.legacy.profile() != card.replacement.profile { fail Disagreement.on_profile(sale) }
     @totals.required_to_agree += 1
   }
 
@@ -281,36 +299,37 @@ fn Shadow.authorize(edit self, sale: Sale) -> Finding? {
 // purchase has this ruling already, or was turned away.
 fn Shadow.rule(edit self, id: u64, ruling: Ruling) -> Finding? {
   claim if (old @places).get(id) is some(place) {
-    card = card_of(old self, place.card)
-    succeeds and rules_on(card, place.position, ruling, old self, self, result)
+    first_number = first_number_of(old self, place.card_number)
+    succeeds and rules_on(first_number, place.position, ruling, old self, self, result)
   }
 
   if @turned_away.has(id) { return none }
 
   place = @places.get(id) else fail BadEvent.unknown_purchase(id, ruling)
-  edit pair = @cards.get(@first_number(place.card)) else panic("every purchase's card is kept")
-  entry = pair.replacement.entries[place.position]
+  edit card =
+    @cards.get(@find_first_number(place.card_number)) else panic("every purchase's card is kept")
+  entry = card.replacement.entries[place.position]
   if entry.ruling == ruling { return none }
 
-  if ruling == :fraud { pair.has_report = true }
+  if ruling == :fraud { card.has_report = true }
   if entry.ruling is some(overturned) { @totals.count_ruling(overturned, -1) }
   @totals.count_ruling(ruling, 1)
   :rebuilt(Rebuild {
-    sale: Sale { id, card: place.card, purchase: entry.purchase },
+    sale: Sale { id, card_number: place.card_number, purchase: entry.purchase },
     ruling,
     overturned: entry.ruling,
-    revisions: pair.replacement.rule(place.position, ruling),
+    revisions: card.replacement.rule(place.position, ruling),
   })
 }
 
 fn Shadow.reissue(edit self, reissue: Reissue) -> Finding {
   Reissue { closed, successor } = reissue
-  first = @first_number(closed)
-  if @cards.get(first)?.number != closed { fail BadEvent.reissue_of_unused(closed) }
-  if @cards.has(@first_number(successor)) { fail BadEvent.reissue_as_used(successor) }
+  first_number = @find_first_number(closed)
+  if @cards.get(first_number)?.number_in_use != closed { fail BadEvent.reissue_of_unused(closed) }
+  if @cards.has(@find_first_number(successor)) { fail BadEvent.reissue_as_used(successor) }
 
-  @cards[first].number = successor
-  @first_numbers[successor] = first
+  @cards[first_number].number_in_use = successor
+  @first_numbers[successor] = first_number
   :reissued(reissue)
 }
 

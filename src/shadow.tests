@@ -3,8 +3,8 @@ import ./legacy { Decision, Legacy }
 import ./profile { Cents, Profile }
 import ./reference { legacy_after }
 
-fn buy(id: u64, card: u64, shop: u64, cents: Cents) -> Event {
-  :purchase(Sale { id, card, purchase: Purchase { shop, cents } })
+fn buy(id: u64, card_number: u64, shop: u64, cents: Cents) -> Event {
+  :purchase(Sale { id, card_number, purchase: Purchase { shop, cents } })
 }
 
 // Cards 1 and 2 each usually spend 40.00 at shop 1. Purchase 100, on card 1, is at shop 66.
@@ -20,7 +20,8 @@ fn shadow_with_hidden_fraud() -> Shadow {
 
 test "after a report, a thief's return is declined only by the replacement" {
   var shadow = shadow_with_hidden_fraud()
-  expect shadow.apply(:ruling(100, :fraud)) is some(:rebuilt(rebuild)) and rebuild.sale.card == 1
+  expect shadow.apply(:ruling(100, :fraud)) is some(:rebuilt(rebuild))
+    and rebuild.sale.card_number == 1
   expect shadow.apply(buy(101, 1, 66, 80_00)) is some(:changed(change))
     and change.legacy == Assessment { score: 400, decision: :approved }
     and change.replacement == Assessment { score: 700, decision: :declined }
@@ -51,8 +52,8 @@ test "a repeated report is ignored, and a repeated or unknown purchase is refuse
   expect shadow.totals == totals
 }
 
-fn purchases_on(card: u64, sales: [Sale]) -> List<Purchase> {
-  sales.filter(sale => sale.card == card).map(sale => sale.purchase)
+fn purchases_on(card_number: u64, sales: [Sale]) -> List<Purchase> {
+  sales.filter(sale => sale.card_number == card_number).map(sale => sale.purchase)
 }
 
 test "lists just the decisions that differ, with the cards kept apart" (seed: u32) {
@@ -62,9 +63,9 @@ test "lists just the decisions that differ, with the cards kept apart" (seed: u3
   for id in 0..60 {
     cents = if rng.chance(0.3) { rng.between(50_00, 150_00) } else { rng.between(30_00, 50_00) }
     purchase = Purchase { shop: u64(rng.below(6)), cents }
-    sale = Sale { id: u64(id), card: u64(rng.below(3)), purchase }
-    var with_fraud = legacy_after(purchases_on(sale.card, every_sale))
-    var without_fraud = legacy_after(purchases_on(sale.card, standing))
+    sale = Sale { id: u64(id), card_number: u64(rng.below(3)), purchase }
+    var with_fraud = legacy_after(purchases_on(sale.card_number, every_sale))
+    var without_fraud = legacy_after(purchases_on(sale.card_number, standing))
     legacy = with_fraud.authorize(purchase)
     replacement = without_fraud.authorize(purchase)
 
@@ -84,8 +85,8 @@ test "lists just the decisions that differ, with the cards kept apart" (seed: u3
     }
   }
 
-  for card, pair in shadow.cards {
-    expect pair.replacement.profile == legacy_after(purchases_on(card, standing)).profile()
+  for first_number, card in shadow.cards {
+    expect card.replacement.profile == legacy_after(purchases_on(first_number, standing)).profile()
   }
 }
 
@@ -201,7 +202,10 @@ test "a successor has to agree if its card has had no report" {
   _ = shadow.report(100)
   _ = shadow.apply(:reissue(Reissue { closed: 2, successor: 3 }))
   LegacyCard.profile.answer_next(Profile {})
-  expect shadow.apply(buy(101, 3, 1, 40_00)) fails Disagreement.on_profile(Sale { card: 3, .. })
+  expect shadow.apply(buy(101, 3, 1, 40_00)) fails Disagreement.on_profile(Sale {
+    card_number: 3,
+    ..,
+  })
 }
 
 // There are few numbers, so that every kind of clash comes up.
@@ -213,7 +217,7 @@ test "just the rows that misuse a number are refused or turned away" (seed: u32)
     if rng.chance(0.3) {
       purchase = buy(u64(id), number, 1, 40_00)
       if ever_used.has(number) and not in_use.has(number) {
-        expect shadow.apply(purchase) is some(:turned_away(sale)) and sale.card == number
+        expect shadow.apply(purchase) is some(:turned_away(sale)) and sale.card_number == number
       } else {
         expect shadow.apply(purchase) is none
         in_use.add(number)
@@ -232,6 +236,6 @@ test "just the rows that misuse a number are refused or turned away" (seed: u32)
     }
 
     ever_used.add_all(in_use)
-    expect shadow.cards.map((_, pair) => pair.number).sorted() == in_use.keys().sorted()
+    expect shadow.cards.map((_, card) => card.number_in_use).sorted() == in_use.keys().sorted()
   }
 }

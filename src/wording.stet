@@ -163,7 +163,7 @@ fn assessment_text(assessment: Assessment) -> Text {
 }
 
 fn sale_text(sale: Sale) -> Text {
-  "#{sale.id} on card {sale.card} ({purchase_text(sale.purchase)})"
+  "#{sale.id} on card {sale.card_number} ({purchase_text(sale.purchase)})"
 }
 
 fn purchase_text(purchase: Purchase) -> Text {
