@@ -18,8 +18,8 @@ test "both systems accept what's invented, and agree until a report" (
 test "only thieves' purchases are reported, and the reports change decisions" {
   var shadow = Shadow()
   for event in events(each(1..=3), 5, 3000) {
-    if shadow.apply(event) is some(:rebuilt(rebuild)) {
-      expect rebuild.sale.purchase.shop >= first_thieves_shop
+    if shadow.apply(event) is some(:ruled(new_ruling)) {
+      expect new_ruling.sale.purchase.shop >= first_thieves_shop
     }
   }
 

@@ -94,10 +94,10 @@ fn rule_in_both(edit shadow: Shadow, edit facts: List<Fact>, at: Size, ruling: R
       if hindsight != before.hindsight[id] { (id, hindsight) } else { none }
     })
 
-    expect finding is some(:rebuilt(rebuild))
-      and rebuild.sale == was.sale
-      and rebuild.overturned == was.ruling
-      and rebuild.revisions.map(revision => (revision.id, revision.hindsight)) == revised
+    expect finding is some(:ruled(new_ruling))
+      and new_ruling.sale == was.sale
+      and new_ruling.overturned == was.ruling
+      and new_ruling.revisions.map(revision => (revision.id, revision.hindsight)) == revised
   }
 }
 

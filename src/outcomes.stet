@@ -86,13 +86,13 @@ pub spec fn rules_on(
   if entry.ruling == ruling { return finding is none and identical(now, before) }
   records_ruling(first_number, position, ruling, before, now)
     and counts_ruling(ruling, entry.ruling, before.totals, now.totals)
-    and finding is some(:rebuilt(rebuild))
+    and finding is some(:ruled(new_ruling))
     and before.places.get(entry.id) is some(place)
-    and rebuild.sale
+    and new_ruling.sale
       == Sale { id: entry.id, card_number: place.card_number, purchase: entry.purchase }
-    and rebuild.ruling == ruling
-    and rebuild.overturned == entry.ruling
-    and rebuild.revisions
+    and new_ruling.ruling == ruling
+    and new_ruling.overturned == entry.ruling
+    and new_ruling.revisions
       == revisions_between(history(before.cards, first_number), history(now.cards, first_number))
 }
 

@@ -1,6 +1,7 @@
 // The replacement for the C module's profile upkeep. Rounding and forgotten shops make it
 // impossible to subtract a purchase from a profile, so a card keeps its purchases and some
-// checkpoints, and rebuilds the profile when one of the purchases gets a ruling.
+// checkpoints. It rebuilds the profile when a ruling learns or unlearns one of the purchases, and
+// just records any other ruling.
 
 import ./legacy { Assessment, Decision, Legacy }
 import ./profile { Profile, Purchase }
@@ -90,9 +91,8 @@ pub fn ReplacementCard.authorize(edit self, id: u64, purchase: Purchase) -> Asse
   verdict.assessment
 }
 
-// Gives the entry at this position a ruling. If that learns or unlearns it, the profile is rebuilt
-// and the later purchases are scored again, since that entry may be why one was approved or
-// declined.
+// Gives the entry at this position a ruling, and returns the open purchases whose hindsight
+// changed.
 pub fn ReplacementCard.rule(edit self, position: Size, ruling: Ruling) -> List<Revision> {
   require position < @entries.size
 
@@ -115,18 +115,35 @@ pub fn ReplacementCard.rule(edit self, position: Size, ruling: Ruling) -> List<R
     }
   }
 
-  // Unless the entry itself does, nothing is scored again.
+  // Unless the entry itself enters or leaves it, nothing is scored again.
   claim if @entries[position].is_learned() == (old @entries)[position].is_learned() {
     Legacy.score never called
   }
 
   current = @entries[position]
   if Entry { ..current, ruling }.is_learned() == current.is_learned() {
-    @entries[position].ruling = ruling
-    proof same_lessons_replay_alike(old @entries, @entries)
-    proof same_hindsight_has_no_revisions(old @entries, @entries)
-    return []
+    @record(position, ruling)
+    []
+  } else {
+    @rebuild(position, ruling)
   }
+}
+
+// A ruling that neither learns nor unlearns its entry can't change any profile or score.
+fn ReplacementCard.record(edit self, position: Size, ruling: Ruling) {
+  proved require position < @entries.size
+  proved require Entry { ..@entries[position], ruling }.is_learned()
+    == @entries[position].is_learned()
+
+  @entries[position].ruling = ruling
+  proof same_lessons_replay_alike(old @entries, @entries)
+  proof same_hindsight_has_no_revisions(old @entries, @entries)
+}
+
+// Goes back to the last checkpoint before the entry, and scores and learns the rest again under the
+// new ruling, since that entry may be why a later one was approved or declined.
+fn ReplacementCard.rebuild(edit self, position: Size, ruling: Ruling) -> List<Revision> {
+  proved require position < @entries.size
 
   var undone = @rewind(position / checkpoint_interval)
   undone[position % checkpoint_interval].ruling = ruling

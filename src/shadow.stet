@@ -22,10 +22,10 @@ pub type Event = purchase(Sale) | ruling(id: u64, ruling: Ruling) | reissue(Reis
 // What each system made of one purchase.
 pub data Comparison { sale: Sale, legacy: Assessment, replacement: Assessment }
 
-// A new ruling on a sale, and the open purchases for which it changed the hindsight.
-pub data Rebuild { sale: Sale, ruling: Ruling, overturned: Ruling?, revisions: List<Revision> }
+// A ruling that isn't a repeat, and any open purchases for which it changed the hindsight.
+pub data NewRuling { sale: Sale, ruling: Ruling, overturned: Ruling?, revisions: List<Revision> }
 
-pub type Finding = changed(Comparison) | rebuilt(Rebuild) | reissued(Reissue) | turned_away(Sale)
+pub type Finding = changed(Comparison) | ruled(NewRuling) | reissued(Reissue) | turned_away(Sale)
 
 // How a purchase stands, by the rulings so far.
 pub data Standing {
@@ -314,7 +314,7 @@ fn Shadow.rule(edit self, id: u64, ruling: Ruling) -> Finding? {
   if ruling == :fraud { card.has_report = true }
   if entry.ruling is some(overturned) { @totals.count_ruling(overturned, -1) }
   @totals.count_ruling(ruling, 1)
-  :rebuilt(Rebuild {
+  :ruled(NewRuling {
     sale: Sale { id, card_number: place.card_number, purchase: entry.purchase },
     ruling,
     overturned: entry.ruling,

@@ -20,8 +20,8 @@ fn shadow_with_hidden_fraud() -> Shadow {
 
 test "after a report, a thief's return is declined only by the replacement" {
   var shadow = shadow_with_hidden_fraud()
-  expect shadow.apply(:ruling(100, :fraud)) is some(:rebuilt(rebuild))
-    and rebuild.sale.card_number == 1
+  expect shadow.apply(:ruling(100, :fraud)) is some(:ruled(new_ruling))
+    and new_ruling.sale.card_number == 1
   expect shadow.apply(buy(101, 1, 66, 80_00)) is some(:changed(change))
     and change.legacy == Assessment { score: 400, decision: :approved }
     and change.replacement == Assessment { score: 700, decision: :declined }
@@ -92,9 +92,9 @@ test "lists just the decisions that differ, with the cards kept apart" (seed: u3
 
 // What a report lists: each revised purchase's id, its decision and its hindsight.
 fn Shadow.report(edit self, id: u64) -> List<(u64, Decision, Decision)> {
-  some(:rebuilt(rebuild)) = @apply(:ruling(id, :fraud)) else panic("the report was ignored")
-  expect rebuild.sale.id == id
-  rebuild.revisions.map(revised => (revised.id, revised.decision, revised.hindsight))
+  some(:ruled(new_ruling)) = @apply(:ruling(id, :fraud)) else panic("the report was ignored")
+  expect new_ruling.sale.id == id
+  new_ruling.revisions.map(revised => (revised.id, revised.decision, revised.hindsight))
 }
 
 // Card 1 usually spends 40.00 at shop 1, so a new shop is declined from 70.00. It then makes these
@@ -181,7 +181,7 @@ test "a difference in any part of the profiles stops the run" {
 
 test "a genuine row doesn't end the need to agree" {
   var shadow = shadow_with_hidden_fraud()
-  expect shadow.apply(:ruling(100, :genuine)) is some(:rebuilt(_))
+  expect shadow.apply(:ruling(100, :genuine)) is some(:ruled(_))
   LegacyCard.profile.answer_next(Profile {})
   expect shadow.apply(buy(101, 1, 1, 40_00)) fails Disagreement.on_profile(_)
 }

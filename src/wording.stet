@@ -7,33 +7,33 @@ import ./layout { Warning }
 import ./legacy { Assessment }
 import ./profile { Average, Profile, Purchase, units_per_cent }
 import ./replacement { Revision, Ruling }
-import ./shadow { BadEvent, Comparison, Disagreement, Finding, Rebuild, Sale, Standing, Totals }
+import ./shadow { BadEvent, Comparison, Disagreement, Finding, NewRuling, Sale, Standing, Totals }
 import ./tally { Split, Subtotal, Tally }
 
 pub fn finding_lines(finding: Finding) -> List<Text> {
   // A finding has a line of its own, and then one for each revision.
   claim match finding {
     :changed(_) | :reissued(_) | :turned_away(_) => result.size == 1
-    :rebuilt(rebuild) => result.size == 1 + rebuild.revisions.size
-      and every at, revision in rebuild.revisions {
-        result[1 + at] == revision_line(revision, rebuild.ruling)
+    :ruled(new_ruling) => result.size == 1 + new_ruling.revisions.size
+      and every at, revision in new_ruling.revisions {
+        result[1 + at] == revision_line(revision, new_ruling.ruling)
       }
   }
 
   match finding {
     :changed(comparison) => ["changed  {comparison_text(comparison)}"]
-    :rebuilt(rebuild) => [ruling_line(rebuild)]
-      + rebuild.revisions.map(revised => revision_line(revised, rebuild.ruling))
+    :ruled(new_ruling) => [ruling_line(new_ruling)]
+      + new_ruling.revisions.map(revised => revision_line(revised, new_ruling.ruling))
     :reissued(reissue) => ["reissue  card {reissue.closed} as card {reissue.successor}"]
     :turned_away(sale) => ["closed   {sale_text(sale)}"]
   }
 }
 
-fn ruling_line(rebuild: Rebuild) -> Text {
-  sale = sale_text(rebuild.sale)
-  match rebuild.ruling {
+fn ruling_line(new_ruling: NewRuling) -> Text {
+  sale = sale_text(new_ruling.sale)
+  match new_ruling.ruling {
     :fraud => "fraud    {sale}"
-    :genuine if rebuild.overturned == :fraud => "genuine  {sale}, so its report is withdrawn"
+    :genuine if new_ruling.overturned == :fraud => "genuine  {sale}, so its report is withdrawn"
     :genuine => "genuine  {sale}"
   }
 }
