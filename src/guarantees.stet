@@ -1,5 +1,5 @@
-// The rules about any card, whatever purchases and rulings it has had. This file is all
-// proof, and none of it runs.
+// The rules about the replacement's half of any card, whatever purchases and rulings it has had.
+// This file is all proof, and none of it runs.
 
 import ./legacy { Decision }
 import ./profile { Profile, Purchase }
@@ -24,29 +24,8 @@ pub spec fn is_scored_by(entries: [Entry], decide: fn(Profile, Purchase) -> Deci
   }
 }
 
-// The purchases that weren't fraud, apart from any that were declined and are genuine or wouldn't
-// be declined now. Those have to stay out, or a declined purchase would make its shop familiar.
-pub spec fn without_fraud(entries: [Entry]) -> [Lesson] {
-  last = entries.last() else return []
-  before = without_fraud(entries[..entries.size - 1])
-  is_genuine = last.ruling == :genuine
-  is_wrongly_declined = last.decision == :declined and (is_genuine or last.hindsight() == :approved)
-  if last.ruling == :fraud or is_wrongly_declined { return before }
-  before + [Lesson { purchase: last.purchase, is_genuine }]
-}
-
-pub proof fn profile_never_saw_the_fraud(
-  card: ReplacementCard,
-  decide: fn(Profile, Purchase) -> Decision,
-) {
-  require is_scored_by(card.entries, decide)
-  claim card.profile == shown_only(without_fraud(card.entries), decide)
-
-  replay_never_saw_the_fraud(card.entries, decide)
-}
-
-// The purchases that were approved at the time and aren't now ruled fraud. Unlike `without_fraud`,
-// this reads nothing that a rebuild works out.
+// The purchases that were approved at the time and aren't now ruled fraud. This reads nothing
+// that a rebuild works out.
 pub spec fn approved_and_not_fraud(entries: [Entry]) -> [Lesson] {
   last = entries.last() else return []
   before = approved_and_not_fraud(entries[..entries.size - 1])
@@ -63,6 +42,32 @@ pub proof fn profile_depends_only_on_current_rulings(
   claim card.profile == shown_only(approved_and_not_fraud(card.entries), decide)
 
   replay_depends_only_on_current_rulings(card.entries, decide)
+}
+
+// Every purchase that isn't now ruled fraud, even a declined one, unless its decline has turned out
+// to be wrong: it's genuine, or it would be approved now. A new card would learn such a purchase,
+// but a decline is final.
+pub spec fn all_but_fraud_and_wrong_declines(entries: [Entry]) -> [Lesson] {
+  last = entries.last() else return []
+  before = all_but_fraud_and_wrong_declines(entries[..entries.size - 1])
+  is_genuine = last.ruling == :genuine
+  is_wrongly_declined = last.decision == :declined and (is_genuine or last.hindsight() == :approved)
+  if last.ruling == :fraud or is_wrongly_declined { return before }
+  before + [Lesson { purchase: last.purchase, is_genuine }]
+}
+
+// The rule above hides every declined purchase from the new card. This one shows it those that were
+// rightly declined, and it has to decline them by itself. So if no decline was wrong, the profile
+// is exactly that of the same history with only the fraud taken out, which is what SPEC.md asks
+// for.
+pub proof fn profile_never_saw_the_fraud(
+  card: ReplacementCard,
+  decide: fn(Profile, Purchase) -> Decision,
+) {
+  require is_scored_by(card.entries, decide)
+  claim card.profile == shown_only(all_but_fraud_and_wrong_declines(card.entries), decide)
+
+  replay_never_saw_the_fraud(card.entries, decide)
 }
 
 // A card's profile is the replay of all its entries. This holds whatever the C module answers.
@@ -100,14 +105,7 @@ pub proof fn declines_and_fraud_earn_a_shop_nothing(card: ReplacementCard, posit
   familiar_shop_was_learned(card.entries[..position], card.entries[position].purchase.shop)
 }
 
-proof fn replay_never_saw_the_fraud(entries: [Entry], decide: fn(Profile, Purchase) -> Decision) {
-  require is_scored_in_order(entries) and is_scored_by(entries, decide)
-  claim replay(entries) == shown_only(without_fraud(entries), decide)
-
-  if not entries.is_empty() {
-    replay_never_saw_the_fraud(entries[..entries.size - 1], decide)
-  }
-}
+// The rest are the inductions behind those rules, and are here only for the prover.
 
 proof fn replay_depends_only_on_current_rulings(
   entries: [Entry],
@@ -118,6 +116,15 @@ proof fn replay_depends_only_on_current_rulings(
 
   if not entries.is_empty() {
     replay_depends_only_on_current_rulings(entries[..entries.size - 1], decide)
+  }
+}
+
+proof fn replay_never_saw_the_fraud(entries: [Entry], decide: fn(Profile, Purchase) -> Decision) {
+  require is_scored_in_order(entries) and is_scored_by(entries, decide)
+  claim replay(entries) == shown_only(all_but_fraud_and_wrong_declines(entries), decide)
+
+  if not entries.is_empty() {
+    replay_never_saw_the_fraud(entries[..entries.size - 1], decide)
   }
 }
 
