@@ -62,6 +62,10 @@ pub type Card {
 }
   claim @has_report or every entry in @replacement.entries { entry.ruling != :fraud }
 
+// A number is in use from its first purchase, or the reissue that gives it to a card, until it's
+// closed.
+type NumberStatus = never_used | in_use | closed
+
 // The number that a purchase was made on, and its position among all of that card's purchases.
 pub data Place { card_number: u64, position: Size, changed_to: Decision? = none }
 
@@ -225,7 +229,7 @@ pub fn Shadow.apply(edit self, event: Event) -> Finding? {
   }
 
   match event {
-    :purchase(sale) => @authorize(sale)
+    :purchase(sale) => @receive(sale)
     :ruling(id, ruling) => @rule(id, ruling)
     :reissue(reissue) => @reissue(reissue)
   }
@@ -241,9 +245,6 @@ pub fn Shadow.standings(self) -> List<Standing> {
   @places.map((_, place) => @standing_at(place))
 }
 
-// Where `cards` has the card with this number, or will have it if the number is new.
-fn Shadow.find_first_number(self, number: u64) -> u64 { @first_numbers.get(number) else number }
-
 fn Shadow.standing_at(self, place: Place) -> Standing {
   entry = @cards[@find_first_number(place.card_number)].replacement.entries[place.position]
   Standing {
@@ -254,44 +255,40 @@ fn Shadow.standing_at(self, place: Place) -> Standing {
   }
 }
 
-// Returns none if the two systems make the same decision.
-fn Shadow.authorize(edit self, sale: Sale) -> Finding? {
+// A purchase row is an attempt if its number is closed, and is otherwise a purchase. Either one
+// takes its id for good.
+fn Shadow.receive(edit self, sale: Sale) -> Finding? {
   if @places.has(sale.id) or @turned_away.has(sale.id) { fail BadEvent.repeated_purchase(sale.id) }
 
-  edit card = @cards.get_or_insert_by(@find_first_number(sale.card_number), () => Card {
-    number_in_use: sale.card_number,
-    legacy: LegacyCard.open(),
-    replacement: ReplacementCard(),
-  })
-
-  if card.number_in_use != sale.card_number {
-    @turned_away.add(sale.id)
-    return :turned_away(sale)
+  match @status_of(sale.card_number) {
+    :never_used | :in_use => @authorize(sale)
+    :closed => {
+      @turned_away.add(sale.id)
+      :turned_away(sale)
+    }
   }
+}
 
-  @places[sale.id] = Place {
-    card_number: sale.card_number,
-    position: card.replacement.entries.size,
-  }
+// Shows a purchase to both systems, on a new card if its number has never been used. Returns none
+// if they make the same decision.
+fn Shadow.authorize(edit self, sale: Sale) -> Finding? {
+  proved require not @places.has(sale.id) and not @turned_away.has(sale.id)
 
-  legacy = card.legacy.authorize(sale.purchase)
-  replacement = card.replacement.authorize(sale.id, sale.purchase)
-  comparison = Comparison { sale, legacy, replacement }
+  number = sale.card_number
+  edit card = @cards.get_or_insert_by(@find_first_number(number), () => Card.open(number))
+  @places[sale.id] = Place { card_number: number, position: card.replacement.entries.size }
+  comparison = card.authorize(sale)
   @totals.purchases += 1
 
   if not card.has_report {
-    if legacy != replacement { fail Disagreement.on_score(comparison) }
-    if card.legacy.profile() != card.replacement.profile { fail Disagreement.on_profile(sale) }
+    card.check_agreement(comparison)
     @totals.required_to_agree += 1
   }
 
-  if legacy.decision == replacement.decision { return none }
-  @places[sale.id].changed_to = replacement.decision
-  match replacement.decision {
-    :declined => @totals.newly_declined += 1
-    :approved => @totals.newly_approved += 1
-  }
-
+  decision = comparison.replacement.decision
+  if decision == comparison.legacy.decision { return none }
+  @places[sale.id].changed_to = decision
+  @totals.count_change(decision)
   :changed(comparison)
 }
 
@@ -324,13 +321,46 @@ fn Shadow.rule(edit self, id: u64, ruling: Ruling) -> Finding? {
 
 fn Shadow.reissue(edit self, reissue: Reissue) -> Finding {
   Reissue { closed, successor } = reissue
-  first_number = @find_first_number(closed)
-  if @cards.get(first_number)?.number_in_use != closed { fail BadEvent.reissue_of_unused(closed) }
-  if @cards.has(@find_first_number(successor)) { fail BadEvent.reissue_as_used(successor) }
+  if @status_of(closed) != :in_use { fail BadEvent.reissue_of_unused(closed) }
+  if @status_of(successor) != :never_used { fail BadEvent.reissue_as_used(successor) }
 
+  first_number = @find_first_number(closed)
   @cards[first_number].number_in_use = successor
   @first_numbers[successor] = first_number
   :reissued(reissue)
+}
+
+fn Shadow.status_of(self, number: u64) -> NumberStatus {
+  card = @cards.get(@find_first_number(number)) else return :never_used
+  if card.number_in_use == number { :in_use } else { :closed }
+}
+
+// Where `cards` has the card with this number, or will have it if the number is new.
+fn Shadow.find_first_number(self, number: u64) -> u64 { @first_numbers.get(number) else number }
+
+fn Card.open(number: u64) -> Card {
+  Card { number_in_use: number, legacy: LegacyCard.open(), replacement: ReplacementCard() }
+}
+
+// Each system scores the purchase, and learns it by its own decision.
+fn Card.authorize(edit self, sale: Sale) -> Comparison {
+  legacy = @legacy.authorize(sale.purchase)
+  replacement = @replacement.authorize(sale.id, sale.purchase)
+  Comparison { sale, legacy, replacement }
+}
+
+// Fails unless the two systems gave the latest purchase the same answer, and now have the same
+// profile.
+fn Card.check_agreement(self, latest: Comparison) {
+  if latest.legacy != latest.replacement { fail Disagreement.on_score(latest) }
+  if @legacy.profile() != @replacement.profile { fail Disagreement.on_profile(latest.sale) }
+}
+
+fn Totals.count_change(edit self, changed_to: Decision) {
+  match changed_to {
+    :declined => @newly_declined += 1
+    :approved => @newly_approved += 1
+  }
 }
 
 fn Totals.count_ruling(edit self, ruling: Ruling, change: Int) {
