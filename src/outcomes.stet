@@ -1,9 +1,46 @@
 // What each event has to do to the two systems, in terms of the cards' histories. `Shadow.apply` is
 // proved to do just this. None of this file runs.
 
-import ./legacy { Assessment, LegacyCard }
+import ./legacy { Assessment, Legacy, LegacyCard }
 import ./replacement { Entry, Ruling, is_same_record, revisions_between }
-import ./shadow { Card, Comparison, Finding, Place, Reissue, Sale, Shadow, Standing, Totals }
+import ./shadow {
+  BadEvent, Card, Comparison, Event, Finding, Place, Reissue, Sale, Shadow, Standing, Totals,
+}
+
+// What an event turns out to be, given those before it. `Shadow.apply` has a claim for each case.
+pub spec type Case =
+  | refused(BadEvent)
+  | purchase(Sale)
+  | attempt(Sale)
+  | ruling_on_attempt
+  | ruling(id: u64, ruling: Ruling)
+  | reissue(Reissue)
+
+pub spec fn case_of(event: Event, shadow: Shadow) -> Case {
+  match event {
+    :purchase(sale) => if has_purchase(shadow, sale.id) or shadow.turned_away.has(sale.id) {
+      :refused(:repeated_purchase(sale.id))
+    } else if is_closed(shadow, sale.card_number) {
+      :attempt(sale)
+    } else {
+      :purchase(sale)
+    }
+    :ruling(id, ruling) => if shadow.turned_away.has(id) {
+      :ruling_on_attempt
+    } else if has_purchase(shadow, id) {
+      :ruling(id, ruling)
+    } else {
+      :refused(:unknown_purchase(id, ruling))
+    }
+    :reissue(reissue) => if not is_in_use(shadow, reissue.closed) {
+      :refused(:reissue_of_unused(reissue.closed))
+    } else if is_in_use(shadow, reissue.successor) or is_closed(shadow, reissue.successor) {
+      :refused(:reissue_as_used(reissue.successor))
+    } else {
+      :reissue(reissue)
+    }
+  }
+}
 
 // The first number of the card that has or had this number. A number that's unused gives itself.
 pub spec fn first_number_of(shadow: Shadow, number: u64) -> u64 {
@@ -14,7 +51,7 @@ pub spec fn first_number_in(first_numbers: Map<u64, u64>, number: u64) -> u64 {
   if first_numbers.get(number) is some(first_number) { first_number } else { number }
 }
 
-pub spec fn is_in_use(shadow: Shadow, number: u64) -> Bool {
+spec fn is_in_use(shadow: Shadow, number: u64) -> Bool {
   shadow.cards.get(first_number_of(shadow, number)) is some(card) and card.number_in_use == number
 }
 
@@ -27,7 +64,7 @@ pub spec fn history(cards: Map<u64, Card>, first_number: u64) -> [Entry] {
   if cards.get(first_number) is some(card) { card.replacement.entries } else { [] }
 }
 
-pub spec fn has_purchase(shadow: Shadow, id: u64) -> Bool {
+spec fn has_purchase(shadow: Shadow, id: u64) -> Bool {
   any _, card in shadow.cards {
     any entry in card.replacement.entries { entry.id == id }
   }
@@ -42,15 +79,25 @@ pub spec fn is_learned(shadow: Shadow, id: u64) -> Bool {
 }
 
 // Every other card is exactly as it was, in both systems.
-pub spec fn changes_only(first_number: u64, before: Shadow, now: Shadow) -> Bool {
+spec fn changes_only(first_number: u64, before: Shadow, now: Shadow) -> Bool {
   every other: u64 {
     other == first_number or identical(now.cards.get(other), before.cards.get(other))
   }
 }
 
-// Every card, number, purchase and total is exactly as it was, in both systems.
-pub spec fn leaves_no_trace(before: Shadow, now: Shadow) -> Bool {
-  identical(now.cards, before.cards)
+// Neither system is asked for a score.
+pub spec fn scores_nothing() -> Bool {
+  LegacyCard.authorize never called and Legacy.score never called
+}
+
+// The attempt is listed, and takes its id. Every card, number, purchase and total is exactly as it
+// was, in both systems.
+pub spec fn turns_away(sale: Sale, before: Shadow, now: Shadow, finding: Finding?) -> Bool {
+  finding == Finding.turned_away(sale)
+    and (every id: u64 {
+      now.turned_away.has(id) == (before.turned_away.has(id) or id == sale.id)
+    })
+    and identical(now.cards, before.cards)
     and identical(now.first_numbers, before.first_numbers)
     and identical(now.places, before.places)
     and now.totals == before.totals
@@ -144,8 +191,24 @@ pub spec fn records_sale(sale: Sale, before: Shadow, now: Shadow) -> Bool {
     and is_in_use(now, sale.card_number)
 }
 
+// The run goes on only if the card has had a report or the two systems agree, and the sale is then
+// listed and counted by their two decisions.
+pub spec fn goes_on_rightly(sale: Sale, before: Shadow, now: Shadow, finding: Finding?) -> Bool {
+  first_number = first_number_of(before, sale.card_number)
+  (has_report(before, first_number) or agrees(first_number, now))
+    and (last LegacyCard.authorize returned legacy
+      and lists_and_counts(sale, legacy, before, now, finding))
+    and records_arrival(sale, before, now, finding)
+}
+
+// The run stops only if the card has had no report, and the two systems differ.
+pub spec fn stops_rightly(sale: Sale, before: Shadow, now: Shadow) -> Bool {
+  first_number = first_number_of(before, sale.card_number)
+  not has_report(before, first_number) and disagrees(first_number, now)
+}
+
 // The sale goes after all the earlier ones, and is remembered as changed just if it's listed so.
-pub spec fn records_arrival(sale: Sale, before: Shadow, now: Shadow, finding: Finding?) -> Bool {
+spec fn records_arrival(sale: Sale, before: Shadow, now: Shadow, finding: Finding?) -> Bool {
   changed_to = if finding is some(:changed(change)) {
     some(change.replacement.decision)
   } else {
@@ -196,20 +259,20 @@ pub spec fn stands_as(standing: Standing, place: Place, shadow: Shadow) -> Bool 
 
 // Whether the card has ever had a report. `records_ruling`, `records_sale` and `records_reissue`
 // say when that changes.
-pub spec fn has_report(shadow: Shadow, first_number: u64) -> Bool {
+spec fn has_report(shadow: Shadow, first_number: u64) -> Bool {
   shadow.cards.get(first_number) is some(card) and card.has_report
 }
 
 // Both systems gave the latest sale the same score and decision, and were left with the same whole
 // profile.
-pub spec fn agrees(first_number: u64, now: Shadow) -> Bool {
+spec fn agrees(first_number: u64, now: Shadow) -> Bool {
   replacement = now.cards[first_number].replacement
   (last LegacyCard.authorize returned answer and answer == latest_assessment(first_number, now))
     and (last LegacyCard.profile returned profile and profile == replacement.profile)
 }
 
 // This says more than `not agrees`, which would be true if the older system were never asked.
-pub spec fn disagrees(first_number: u64, now: Shadow) -> Bool {
+spec fn disagrees(first_number: u64, now: Shadow) -> Bool {
   replacement = now.cards[first_number].replacement
   (last LegacyCard.authorize returned answer and answer != latest_assessment(first_number, now))
     or (last LegacyCard.profile returned profile and profile != replacement.profile)
@@ -217,7 +280,7 @@ pub spec fn disagrees(first_number: u64, now: Shadow) -> Bool {
 
 // A sale is listed if the two decisions differ, and only then. Each total counts what its name
 // says.
-pub spec fn lists_and_counts(
+spec fn lists_and_counts(
   sale: Sale,
   legacy: Assessment,
   before: Shadow,

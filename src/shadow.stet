@@ -6,9 +6,9 @@
 
 import ./legacy { Assessment, Decision, Legacy, LegacyCard }
 import ./outcomes {
-  acts_on_ruling, agrees, disagrees, first_number_in, first_number_of, has_purchase, has_report,
-  history, is_closed, is_in_use, is_learned, leaves_no_trace, lists_and_counts, records_arrival,
-  records_reissue, records_sale, rules_on, stands_as,
+  acts_on_ruling, case_of, first_number_in, first_number_of, goes_on_rightly, history, is_closed,
+  is_learned, records_reissue, records_sale, rules_on, scores_nothing, stands_as, stops_rightly,
+  turns_away,
 }
 import ./profile { Purchase }
 import ./replacement { ReplacementCard, Revision, Ruling }
@@ -122,92 +122,25 @@ pub fn Shadow.new() -> Shadow {
   Shadow {}
 }
 
+// Returns what there is to tell about the event, if anything.
 pub fn Shadow.apply(edit self, event: Event) -> Finding? {
-  claim if event is :ruling(id, ruling) {
-    if (old @turned_away).has(id) {
-      succeeds and result is none and identical(self, old self)
-    } else if has_purchase(old self, id) {
-      succeeds and acts_on_ruling(id, ruling, old self, self, result)
-    } else {
-      fails BadEvent.unknown_purchase(unknown, refused)
-        and unknown == id
-        and refused == ruling
-        and identical(self, old self)
-    }
+  spec case = case_of(event, old self)
+
+  claim if case is :refused(reason) {
+    fails BadEvent(given) and given == reason and identical(self, old self) and scores_nothing()
   }
 
-  claim if event is :purchase(sale) {
-    if has_purchase(old self, sale.id) or (old @turned_away).has(sale.id) {
-      fails BadEvent.repeated_purchase(repeated)
-        and repeated == sale.id
-        and identical(self, old self)
-    } else if is_closed(old self, sale.card_number) {
-      succeeds and result == Finding.turned_away(sale)
-    } else {
-      records_sale(sale, old self, self) and not fails BadEvent(_)
-    }
+  // A purchase is recorded even if the two systems then disagree.
+  claim if case is :purchase(sale) {
+    records_sale(sale, old self, self)
+      and if succeeds {
+        goes_on_rightly(sale, old self, self, result)
+      } else {
+        fails Disagreement(_) and stops_rightly(sale, old self, self)
+      }
   }
 
-  claim if event is :reissue(reissue) {
-    if not is_in_use(old self, reissue.closed) {
-      fails BadEvent.reissue_of_unused(unused)
-        and unused == reissue.closed
-        and identical(self, old self)
-    } else if is_in_use(old self, reissue.successor) or is_closed(old self, reissue.successor) {
-      fails BadEvent.reissue_as_used(used)
-        and used == reissue.successor
-        and identical(self, old self)
-    } else {
-      succeeds and result == Finding.reissued(reissue) and records_reissue(reissue, old self, self)
-    }
-  }
-
-  // Whoever still holds a closed number can't spend on it, sway a profile or stop the run.
-  claim if event is :purchase(sale) and is_closed(old self, sale.card_number) {
-    (succeeds or fails BadEvent.repeated_purchase(_))
-      and LegacyCard.authorize never called
-      and Legacy.score never called
-      and leaves_no_trace(old self, self)
-  }
-
-  // An attempt that's turned away takes its id for good, and nothing else counts as one.
-  claim every id: u64 {
-    @turned_away.has(id)
-      == ((old @turned_away).has(id)
-        or (succeeds and result is some(:turned_away(sale)) and sale.id == id))
-  }
-
-  // A ruling that neither learns nor unlearns its own purchase has nothing scored again.
-  claim if event is :ruling(id, _) and is_learned(self, id) == is_learned(old self, id) {
-    Legacy.score never called
-  }
-
-  // No purchase that has been made is ever moved to another cardholder's card.
-  claim every _, place in old @places {
-    first_number_of(self, place.card_number) == first_number_of(old self, place.card_number)
-  }
-
-  // Until a card has a report, a sale stops the run just if the two systems differ.
-  claim if event is :purchase(sale) and not is_closed(old self, sale.card_number) and succeeds {
-    has_report(old self, first_number_of(old self, sale.card_number))
-      or agrees(first_number_of(old self, sale.card_number), self)
-  }
-
-  claim if event is :purchase(sale) and fails Disagreement(_) {
-    first_number = first_number_of(old self, sale.card_number)
-    not has_report(old self, first_number) and disagrees(first_number, self)
-  }
-
-  claim if event is :purchase(sale) and not is_closed(old self, sale.card_number) and succeeds {
-    last LegacyCard.authorize returned legacy
-      and lists_and_counts(sale, legacy, old self, self, result)
-  }
-
-  claim if event is :purchase(sale) and not is_closed(old self, sale.card_number) and succeeds {
-    records_arrival(sale, old self, self, result)
-  }
-
-  // The older system keeps one profile for each card. It's shown each sale once, on the sale's own
+  // The older system keeps one profile for each card. It's shown each purchase once, on its own
   // card, and it's that card's final profile that's compared.
   claim LegacyCard.authorize.calls.size <= 1
   claim before LegacyCard.open() {
@@ -226,6 +159,33 @@ pub fn Shadow.apply(edit self, event: Event) -> Finding? {
   claim every LegacyCard.profile(handle) returned _ {
     event is :purchase(sale)
       and identical(handle, @cards[first_number_of(old self, sale.card_number)].legacy)
+  }
+
+  // Whoever still holds a closed number can't spend on it, sway a profile or stop the run.
+  claim if case is :attempt(sale) {
+    succeeds and turns_away(sale, old self, self, result) and scores_nothing()
+  } else {
+    identical(@turned_away, old @turned_away)
+  }
+
+  claim if case is :ruling_on_attempt {
+    succeeds and result is none and identical(self, old self) and scores_nothing()
+  }
+
+  // A ruling that neither learns nor unlearns its own purchase has nothing scored again.
+  claim if case is :ruling(id, ruling) {
+    succeeds
+      and acts_on_ruling(id, ruling, old self, self, result)
+      and if is_learned(self, id) == is_learned(old self, id) { scores_nothing() }
+  }
+
+  claim if case is :reissue(reissue) {
+    succeeds and result == Finding.reissued(reissue) and records_reissue(reissue, old self, self)
+  }
+
+  // Whatever the event, no purchase that has been made is moved to another cardholder's card.
+  claim every _, place in old @places {
+    first_number_of(self, place.card_number) == first_number_of(old self, place.card_number)
   }
 
   match event {
@@ -273,6 +233,10 @@ fn Shadow.receive(edit self, sale: Sale) -> Finding? {
 // if they make the same decision.
 fn Shadow.authorize(edit self, sale: Sale) -> Finding? {
   proved require not @places.has(sale.id) and not @turned_away.has(sale.id)
+  proved require not is_closed(self, sale.card_number)
+
+  // This is here only for the prover, as a step towards what `apply` claims of a purchase.
+  claim records_sale(sale, old self, self)
 
   number = sale.card_number
   edit card = @cards.get_or_insert_by(@find_first_number(number), () => Card.open(number))
@@ -295,6 +259,7 @@ fn Shadow.authorize(edit self, sale: Sale) -> Finding? {
 // The older module has no way to use a ruling, so only the replacement is told. Returns none if the
 // purchase has this ruling already, or was turned away.
 fn Shadow.rule(edit self, id: u64, ruling: Ruling) -> Finding? {
+  // This is here only for the prover, as a step towards what `apply` claims of a ruling.
   claim if (old @places).get(id) is some(place) {
     first_number = first_number_of(old self, place.card_number)
     succeeds and rules_on(first_number, place.position, ruling, old self, self, result)
