@@ -47,6 +47,8 @@ pub spec fn first_number_of(shadow: Shadow, number: u64) -> u64 {
   first_number_in(shadow.first_numbers, number)
 }
 
+// This and `history` take a single map only for the prover. Shadow's own claims use them, and take
+// much longer to prove if they're given the whole Shadow.
 pub spec fn first_number_in(first_numbers: Map<u64, u64>, number: u64) -> u64 {
   if first_numbers.get(number) is some(first_number) { first_number } else { number }
 }
