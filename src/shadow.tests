@@ -18,6 +18,26 @@ fn shadow_with_hidden_fraud() -> Shadow {
   shadow
 }
 
+// Card 1 usually spends 40.00 at shop 1, so a new shop is declined from 70.00. It then makes these
+// purchases, whose ids count from 100.
+fn shadow_after(purchases: [(u64, Cents)]) -> Shadow {
+  var shadow = Shadow()
+  for id in 0..8 { _ = shadow.apply(buy(u64(id), 1, 1, 40_00)) }
+  for at, (shop, cents) in purchases { _ = shadow.apply(buy(u64(100 + at), 1, shop, cents)) }
+  shadow
+}
+
+// What a report lists: each revised purchase's id, its decision and its hindsight.
+fn Shadow.report(edit self, id: u64) -> List<(u64, Decision, Decision)> {
+  some(:ruled(new_ruling)) = @apply(:ruling(id, :fraud)) else panic("the report was ignored")
+  expect new_ruling.sale.id == id
+  new_ruling.revisions.map(revised => (revised.id, revised.decision, revised.hindsight))
+}
+
+fn purchases_on(card_number: u64, sales: [Sale]) -> List<Purchase> {
+  sales.filter(sale => sale.card_number == card_number).map(sale => sale.purchase)
+}
+
 test "after a report, a thief's return is declined only by the replacement" {
   var shadow = shadow_with_hidden_fraud()
   expect shadow.apply(:ruling(100, :fraud)) is some(:ruled(new_ruling))
@@ -50,10 +70,6 @@ test "a repeated report is ignored, and a repeated or unknown purchase is refuse
   expect shadow.apply(:ruling(101, :fraud)) fails BadEvent.unknown_purchase(101, :fraud)
   expect shadow.apply(buy(100, 2, 1, 40_00)) fails BadEvent.repeated_purchase(100)
   expect shadow.totals == totals
-}
-
-fn purchases_on(card_number: u64, sales: [Sale]) -> List<Purchase> {
-  sales.filter(sale => sale.card_number == card_number).map(sale => sale.purchase)
 }
 
 test "lists just the decisions that differ, with the cards kept apart" (seed: u32) {
@@ -90,22 +106,6 @@ test "lists just the decisions that differ, with the cards kept apart" (seed: u3
   }
 }
 
-// What a report lists: each revised purchase's id, its decision and its hindsight.
-fn Shadow.report(edit self, id: u64) -> List<(u64, Decision, Decision)> {
-  some(:ruled(new_ruling)) = @apply(:ruling(id, :fraud)) else panic("the report was ignored")
-  expect new_ruling.sale.id == id
-  new_ruling.revisions.map(revised => (revised.id, revised.decision, revised.hindsight))
-}
-
-// Card 1 usually spends 40.00 at shop 1, so a new shop is declined from 70.00. It then makes these
-// purchases, whose ids count from 100.
-fn shadow_after(purchases: [(u64, Cents)]) -> Shadow {
-  var shadow = Shadow()
-  for id in 0..8 { _ = shadow.apply(buy(u64(id), 1, 1, 40_00)) }
-  for at, (shop, cents) in purchases { _ = shadow.apply(buy(u64(100 + at), 1, shop, cents)) }
-  shadow
-}
-
 test "fraud that was already unlearned in hindsight is never learned again" {
   var shadow = shadow_after([(1, 30_00), (66, 40_00), (66, 69_00)])
   expect shadow.report(101) == [(102, :approved, :declined)]
@@ -133,7 +133,7 @@ test "a report lists the declined purchases that it revises" {
   expect shadow.report(100) == [(102, :declined, :declined)]
 }
 
-// This and the next test show what follows from two rules in NOTES.md: a decline is final, and a
+// This and the next test show what follows from two limits in README.md: a decline is final, and a
 // report can put a card back in its warm-up.
 test "hindsight takes the earlier declines as final" {
   later: List<(u64, Cents)> = [(8, 69_00), (66, 72_00)]
