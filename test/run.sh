@@ -1,22 +1,7 @@
 #!/bin/sh
 # Tests the output and exit codes of the built program, $PROGRAM. It runs in an empty folder.
 set -eu
-
-# Runs a command, saves what it prints in the files out and err, and checks its exit code.
-expect_exit() {
-  expected_code=$1
-  shift
-  code=0
-  "$@" > out 2> err || code=$?
-  if [ "$code" != "$expected_code" ]; then
-    echo "$*: expected exit code $expected_code, but got $code: $(cat err)"
-    exit 1
-  fi
-}
-
-expect_text() {
-  grep -qF -- "$2" "$1" || { echo "expected '$2' in $1, but got: $(cat "$1")"; exit 1; }
-}
+. "$(dirname "$0")/checks.sh"
 
 honest() {
   for id in "$@"; do echo "purchase,$id,1,$((id % 3)),$((30 + id % 20)).00"; done
@@ -35,7 +20,7 @@ header=event,id,card,shop,amount
 
 expect_exit 0 "$PROGRAM" compare --profiles clean.csv
 never_saw_it=$(sed -n 's/^card 1, old: //p' out)
-test -n "$never_saw_it"
+[ -n "$never_saw_it" ] || fail "no old profile was printed for clean.csv"
 expect_exit 0 "$PROGRAM" compare --profiles < stolen.csv
 expect_text out "card 1, new: $never_saw_it"
 expect_text out "at shops [0, 1, 2, 666]"
