@@ -1,6 +1,6 @@
 // What the command prints for fraud reports and genuine rows, and the profiles that they leave.
-import server/scenarios
-import ./command { expect_output, header, stolen_card_up_to, usual_rows }
+import server/scenarios { run_command }
+import ./command { expect_output, header, stolen_card_up_to, usual_rows, with_tool }
 
 test "every kind of revision is printed, under its own card's report" with scenarios {
   rows = """
@@ -154,4 +154,15 @@ test "a second report can put a thief's purchase in the warm-up, so that it's le
     now approved: 0 fraud (0.00), 0 genuine (0.00), 0 open (0.00)
     """
   expect_output("compare --profiles --tally", header + usual_rows(5) + rows, expected)
+}
+
+test "one old report can unlearn most of a card's later history" with scenarios {
+  small = List.filled_by(5, n => "purchase,{2 + n},1,20,5.00\n").join("")
+  rows = "purchase,1,1,666,40.00\n" + small + usual_rows(100, first_id: 7)
+  with_tool(() => {
+    shown =
+      run_command("compare", input: header + rows + "fraud,1,,,\n" + usual_rows(1, first_id: 200))
+    expect shown.stdout.count("so it's unlearned too") == 100
+    expect shown.stdout.ends_with("1 later decision changed: 1 now declined, 0 now approved.\n")
+  })
 }

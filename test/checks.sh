@@ -1,5 +1,5 @@
-# The checks that the scripts share. One that fails says what went wrong, after the name in $check if
-# there is one, and ends the script.
+# The checks that the scripts share. One that fails says what went wrong, after the name in $check
+# if there is one, and ends the script.
 
 fail() {
   echo "${check:+$check: }$1"
